@@ -1,0 +1,16 @@
+# Notes
+
+## Open questions
+- **Does "rose in each of three consecutive windows" take three rises, or two?** It's read as three: each of the last three windows grew by more than the window before it, so four windows are compared. Growth of 0, 1, 2, 4 is flagged, and 5, 1, 2, 4 isn't yet. Comparing only three windows would flag both.
+- **Where do the windows end?** On the day before the report, for every drive, since today's reading may not have been taken yet. So "a fresh run" is one on the same day, or one that's given the same last day.
+- **What should happen if the library keeps crashing on one drive, even on its whole lines?** A report without that drive would be a report that a crash had changed, so none is printed, and the error names the drive. That holds back the other drives' warnings too.
+- **What does a history file look like?** The spec doesn't say, so README.md defines a format.
+
+## Rules that must always hold
+1. A drive is flagged when, and only when, its growth rose in each of three consecutive windows of equal length.
+2. A window with a missing reading never counts as growth, and a torn line is never taken for a reading.
+3. Growth is never negative. A count that drops starts a new baseline.
+4. A crash of the library never changes a report, and doesn't stop the watcher.
+5. However long the watcher has run, its report is the one that a fresh run over the same files would print.
+6. A span's counts never shrink as the span widens.
+7. No warning is left off the list, the fastest growth comes first, and a drive that couldn't be judged is named.
