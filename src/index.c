@@ -1,0 +1,56 @@
+// Answers the port in index.stet with the library in clib/.
+// files: clib
+// cc: -Iclib clib/history_index.c clib/history_line.c
+#include <pthread.h>
+#include <stdlib.h>
+
+#include "history_index.h"
+#include "stet.h"
+
+struct Index {
+  pthread_mutex_t lock;  // The library has none, and calls may come on several threads.
+  history_index *history;
+  bool is_built;
+};
+
+static Index *index_Index_open(void) {
+  Index *self = calloc(1, sizeof *self);
+  if (!self || !(self->history = history_new())) abort();
+  pthread_mutex_init(&self->lock, NULL);
+  return self;
+}
+
+static void index_free_Index(Index *self) {
+  history_free(self->history);
+  pthread_mutex_destroy(&self->lock);
+  free(self);
+}
+
+static void index_Index_rebuild(Index *self, Bytes lines) {
+  pthread_mutex_lock(&self->lock);
+  if (history_load(self->history, (const char *)lines.data, lines.size) != 0) abort();  // No memory.
+  self->is_built = true;
+  pthread_mutex_unlock(&self->lock);
+}
+
+static StetOutcome index_Index_count(Index *self, SpanList spans, StetOutcome ok(CountsList result)) {
+  CountsList answers = {0};
+  pthread_mutex_lock(&self->lock);
+  bool is_built = self->is_built;
+  for (size_t i = 0; i < spans.size; i++) {
+    Span span = spans.data[i];  // A DayNumber fits in 32 bits.
+    history_counts counts = history_count(self->history, (int32_t)span.first, (int32_t)span.last);
+    stet_push(&answers, (Counts){.readings = counts.readings, .growth = counts.growth, .latest = counts.latest});
+  }
+  pthread_mutex_unlock(&self->lock);
+  return is_built ? ok(answers) : fail_with_NotBuilt((NotBuilt){0});
+}
+
+static StetOutcome index_Index_last_damaged_line(Index *self, StetOutcome ok(IntOrNone result)) {
+  pthread_mutex_lock(&self->lock);
+  bool is_built = self->is_built;
+  size_t line = history_last_damaged_line(self->history);
+  pthread_mutex_unlock(&self->lock);
+  if (!is_built) return fail_with_NotBuilt((NotBuilt){0});
+  return ok((IntOrNone){.is_some = line > 0, .value = (int64_t)line});
+}

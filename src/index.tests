@@ -1,0 +1,103 @@
+// These tests call the real C library.
+import time { Date }
+
+fn index_of(history: Str) -> Index {
+  index = Index.open()
+  index.rebuild(history)
+  index
+}
+
+const all_time = Span { first: -719_528, last: 2_932_896 }
+
+fn totals(history: Str) -> Counts { index_of(history).count([all_time])[0] }
+
+test "a count that drops starts a new baseline" {
+  history = """
+    2027-01-01 reallocated=40
+    2027-01-02 reallocated=45
+    2027-01-03 reallocated=2
+    2027-01-04 reallocated=3
+
+    """
+  expect totals(history) == Counts { readings: 4, growth: 6, latest: 3 }
+}
+
+test "other fields, tabs, blank lines and CR LF are accepted" {
+  history = "\r\n2027-01-01\tstatus=ok  reallocated=4294967295 not_reallocated=1\r\n\n"
+  expect totals(history) == Counts { readings: 1, growth: 0, latest: 4_294_967_295 }
+  expect index_of(history).last_damaged_line() is none
+}
+
+test "a damaged line is skipped, and its number is kept" {
+  line = each(
+    "2027-01-02",
+    "2027-01-02 temperature=30",
+    "2027-01-02 reallocated=",
+    "2027-01-02 reallocated=-1",
+    "2027-01-02 reallocated=1x",
+    "2027-01-02 reallocated=4294967296",
+    "2027-01-02 reallocated=18446744073709551617",
+    "2027-01-02 reallocated=1 reallocated=2",
+    "2027-01-02 temp\0\0\0 reallocated=1",
+    "2027-01-02reallocated=1",
+    "2027-02-29 reallocated=1",
+    "2100-02-29 reallocated=1",
+    "2027-13-01 reallocated=1",
+    "2027-00-01 reallocated=1",
+    "2027-01-00 reallocated=1",
+  )
+  index = index_of("2027-01-01 reallocated=7\n{line}\n")
+  expect index.count([all_time]) == [Counts { readings: 1, growth: 0, latest: 7 }]
+  expect index.last_damaged_line() == 2
+}
+
+test "wherever a line is torn, it isn't joined with the next into a reading" {
+  line = "2027-01-01 temperature=30 reallocated=123 status=ok"
+  torn = line[..each(1..=line.size)]
+  expect totals("{torn}2027-01-02 temperature=31 reallocated=124\n").readings == 0
+}
+
+test "the library numbers the days as the calendar does" (day: DayNumber) {
+  index = index_of("{Date.from_day_number(day)} reallocated=1\n")
+  expect index.count([Span { first: day, last: day }])[0].readings == 1
+}
+
+test "an index with no history says so, in place of counting nothing" {
+  expect Index.open().count([all_time]) fails NotBuilt {}
+  expect Index.open().last_damaged_line() fails NotBuilt {}
+  expect totals("") == Counts { readings: 0, growth: 0, latest: 0 }
+}
+
+test "counts that shrink as the span widens are noticed" {
+  spans = [Span { first: 1, last: 2 }, Span { first: 1, last: 3 }]
+  narrow = Counts { readings: 2, growth: 5, latest: 5 }
+  expect never_shrink(spans, [narrow, narrow])
+  expect not never_shrink(spans, [narrow, Counts { ..narrow, growth: 4 }])
+  expect not never_shrink(spans, [narrow, Counts { ..narrow, readings: 1 }])
+  expect not never_shrink(spans, [narrow])
+}
+
+// With so few days, generated readings often repeat one or come out of order.
+type EarlyDay = Int where 0 <= it <= 7
+
+fn plain_counts(readings: [(EarlyDay, u32)], span: Span) -> Counts {
+  var counts = Counts { readings: 0, growth: 0, latest: 0 }
+  for day in span.first..=span.last {
+    (_, count) = readings.last_where(reading => reading.0 == day) else continue
+    if counts.readings > 0 and count > counts.latest { counts.growth += count - counts.latest }
+    counts.readings += 1
+    counts.latest = count
+  }
+
+  counts
+}
+
+test "every span's counts match a walk through the readings" (readings: List<(EarlyDay, u32)>) {
+  lines = readings.map(((day, count)) => "{Date.from_day_number(day)} reallocated={count}\n")
+  var spans = List<Span>()
+  for first in -1..=8 {
+    for last in first..=8 { spans.push(Span { first, last }) }
+  }
+
+  expect index_of(lines.join("")).count(spans) == spans.map(span => plain_counts(readings, span))
+}
