@@ -1,9 +1,12 @@
 #include "history_index.h"
 
 #include <errno.h>
+#include <fcntl.h>
 #include <stdbool.h>
 #include <stdlib.h>
 #include <string.h>
+#include <sys/stat.h>
+#include <unistd.h>
 
 #include "history_line.h"
 
@@ -19,6 +22,8 @@ struct history_index {
   entry *entries; /* between calls, sorted by day, with at most one for each */
   size_t size, capacity;
   size_t lines, last_damaged_line;
+  size_t indexed_bytes; /* how much of the history is in the index */
+  uint64_t checksum;    /* of those bytes */
 };
 
 history_index *history_new(void) { return calloc(1, sizeof(history_index)); }
@@ -79,6 +84,14 @@ static void add_up_growth(history_index *index) {
   }
 }
 
+/* Continues an FNV-1a hash. Its offset is taken out between calls, so no bytes have the sum 0. */
+static uint64_t add_to_checksum(uint64_t sum, const char *text, size_t size) {
+  const uint64_t offset = 0xcbf29ce484222325, prime = 0x100000001b3;
+  sum ^= offset;
+  for (size_t i = 0; i < size; i++) sum = (sum ^ (unsigned char)text[i]) * prime;
+  return sum ^ offset;
+}
+
 static int add_lines(history_index *index, const char *text, size_t size) {
   for (size_t at = 0; at < size;) {
     const char *line = text + at, *end = memchr(line, '\n', size - at);
@@ -96,12 +109,52 @@ static int add_lines(history_index *index, const char *text, size_t size) {
   }
   sort_entries(index);
   add_up_growth(index);
+  index->indexed_bytes += size;
+  index->checksum = add_to_checksum(index->checksum, text, size);
   return 0;
 }
 
 int history_load(history_index *index, const char *text, size_t size) {
   clear(index);
   return add_lines(index, text, size);
+}
+
+/* The caller frees `*text`, even after an error. */
+static int read_all(int file, char **text, size_t *size) {
+  struct stat status;
+  if (fstat(file, &status) != 0) return errno;
+  if (!S_ISREG(status.st_mode)) return EINVAL;
+  size_t expected = (size_t)status.st_size;
+  if (!(*text = malloc(expected + 1))) return ENOMEM;
+  while (*size < expected) {
+    ssize_t got = read(file, *text + *size, expected - *size);
+    if (got == 0) break;
+    if (got > 0) *size += (size_t)got;
+    else if (errno != EINTR) return errno;
+  }
+  return 0;
+}
+
+/* A file's size and times can't tell an append from an append that came with a correction to an
+ * old line, so this goes by the bytes. */
+static int catch_up(history_index *index, const char *text, size_t size) {
+  size_t known = index->indexed_bytes;
+  bool is_appended = known <= size && add_to_checksum(0, text, known) == index->checksum;
+  if (!is_appended) return history_load(index, text, size);
+  return add_lines(index, text + known, size - known);
+}
+
+int history_update(history_index *index, const char *path) {
+  char *text = NULL;
+  size_t size = 0;
+  /* Without O_NONBLOCK, a named pipe would block here forever. */
+  int file = open(path, O_RDONLY | O_NONBLOCK | O_NOFOLLOW | O_CLOEXEC);
+  int error = file < 0 ? errno : read_all(file, &text, &size);
+  if (file >= 0) close(file);
+  if (error) clear(index);
+  else error = catch_up(index, text, size);
+  free(text);
+  return error;
 }
 
 static size_t entries_before(const history_index *index, int64_t day) {

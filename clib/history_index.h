@@ -31,6 +31,11 @@ void history_free(history_index *index);
  * is empty. */
 int history_load(history_index *index, const char *text, size_t size);
 
+/* Brings the index up to date with the file. If that has only been appended to, just the new lines
+ * are parsed. Returns 0, or else an errno value, and then the index is empty. The path has to name
+ * a regular file, and not a link. */
+int history_update(history_index *index, const char *path);
+
 /* Counts from the day `first` to the day `last`, including both. Day 0 is 1970-01-01. */
 history_counts history_count(const history_index *index, int32_t first, int32_t last);
 

@@ -2,7 +2,9 @@
 // files: clib
 // cc: -Iclib clib/history_index.c clib/history_line.c
 #include <pthread.h>
+#include <stdio.h>
 #include <stdlib.h>
+#include <string.h>
 
 #include "history_index.h"
 #include "stet.h"
@@ -11,11 +13,14 @@ struct Index {
   pthread_mutex_t lock;  // The library has none, and calls may come on several threads.
   history_index *history;
   bool is_built;
+  char path[];
 };
 
-static Index *index_Index_open(void) {
-  Index *self = calloc(1, sizeof *self);
+static Index *index_Index_open(Text folder, Text file_name) {
+  size_t path_size = folder.size + file_name.size + sizeof "/";
+  Index *self = calloc(1, sizeof *self + path_size);
   if (!self || !(self->history = history_new())) abort();
+  snprintf(self->path, path_size, "%s/%s", folder.data, file_name.data);
   pthread_mutex_init(&self->lock, NULL);
   return self;
 }
@@ -24,6 +29,14 @@ static void index_free_Index(Index *self) {
   history_free(self->history);
   pthread_mutex_destroy(&self->lock);
   free(self);
+}
+
+static StetOutcome index_Index_update(Index *self, StetOutcome ok(void)) {
+  pthread_mutex_lock(&self->lock);
+  int error = history_update(self->history, self->path);
+  self->is_built = error == 0;
+  pthread_mutex_unlock(&self->lock);
+  return error ? stet_fail("%s", strerror(error)) : ok();
 }
 
 static void index_Index_rebuild(Index *self, Bytes lines) {

@@ -1,4 +1,6 @@
 // The C library in clib/, which indexes a drive's history. index.c answers the port.
+import glue
+import grants
 import time { DayNumber }
 
 // The days from `first` to `last`, including both.
@@ -31,7 +33,13 @@ pub foreign type Index
 pub data NotBuilt {}
 
 pub port Indexes {
-  Index.open() -> Index
+  // Makes an index for this file, without reading it, so a torn line can't crash this call.
+  Index.open(folder: grants.Readable, file_name: Str) -> Index
+    require not file_name.has(0)
+
+  // Catches up with the file, or fails if the library can't read it. The library crashes if the
+  // file ends in a torn line.
+  Index.update(self) fails glue.LibraryError
 
   // Replaces the index with one of these lines. The library crashes if the last has no newline.
   Index.rebuild(self, lines: [u8])

@@ -1,8 +1,10 @@
 // These tests call the real C library.
 import time { Date }
 
+fn open(file_name: Str) -> Index { Index.open(grants.readable("testdata/rack"), file_name) }
+
 fn index_of(history: Str) -> Index {
-  index = Index.open()
+  index = open("missing.history")
   index.rebuild(history)
   index
 }
@@ -63,9 +65,25 @@ test "the library numbers the days as the calendar does" (day: DayNumber) {
 }
 
 test "an index with no history says so, in place of counting nothing" {
-  expect Index.open().count([all_time]) fails NotBuilt {}
-  expect Index.open().last_damaged_line() fails NotBuilt {}
+  expect open("missing.history").count([all_time]) fails NotBuilt {}
+  expect open("missing.history").last_damaged_line() fails NotBuilt {}
   expect totals("") == Counts { readings: 0, growth: 0, latest: 0 }
+}
+
+test "an update indexes the file, in place of whatever was there" {
+  index = open("rising.history")
+  index.rebuild("2020-01-01 reallocated=900\nnonsense\n")
+  for _ in 0..2 {
+    index.update()
+    expect index.count([all_time]) == [Counts { readings: 6, growth: 11, latest: 21 }]
+    expect index.last_damaged_line() is none
+  }
+}
+
+test "an update that can't read the file leaves no old counts behind" {
+  index = index_of("2027-01-01 reallocated=1\n")
+  expect index.update() fails glue.LibraryError { .. }
+  expect index.count([all_time]) fails NotBuilt {}
 }
 
 test "counts that shrink as the span widens are noticed" {
