@@ -1,0 +1,69 @@
+// Decides whether a drive's growth is accelerating.
+import time { Date, DayNumber }
+import ./index { Counts, Span }
+
+// Growth has to rise in three windows, and the first of them is compared with the one before it.
+pub const window_count = 4
+
+const earliest_day = -719_528  // 0000-01-01
+
+pub type WindowDays = Int where it >= 1
+
+// The windows that one report looks at.
+pub data Period { last_day: DayNumber, window_days: WindowDays }
+  where window_days <= (last_day - earliest_day) / window_count
+
+// The windows would begin before the calendar does.
+pub data TooLong {}
+
+pub fn Period.ending(last: Date, window_days: WindowDays) -> Period {
+  last_day = last.day_number()
+  if window_days > (last_day - earliest_day) / window_count { fail TooLong {} }
+  Period { last_day, window_days }
+}
+
+// Returns the windows, oldest first. A day's growth is measured from the day before, so each span
+// begins on the day that the one before it ends.
+pub fn Period.windows(self) -> [Span; window_count] {
+  claim every window in result { window.last - window.first == @window_days }
+  claim every i in 1..window_count { result[i].first == result[i - 1].last }
+  claim result[window_count - 1].last == @last_day
+
+  [@window(3), @window(2), @window(1), @window(0)]
+}
+
+fn Period.window(self, windows_ago: Int) -> Span {
+  require 0 <= windows_ago < window_count
+
+  last = @last_day - windows_ago * @window_days
+  Span { first: last - @window_days, last }
+}
+
+// Returns the span of all the windows together.
+pub fn Period.whole(self) -> Span {
+  claim result.first == @windows()[0].first and result.last == @last_day
+
+  Span { first: @last_day - window_count * @window_days, last: @last_day }
+}
+
+pub type Verdict = accelerating | not_accelerating | missing_readings
+
+// `windows` has the counts for each of `period.windows()`.
+pub fn verdict(period: Period, windows: [Counts; window_count]) -> Verdict {
+  claim (result == :missing_readings)
+    == any i in 0..window_count { windows[i].readings != days_in(period.windows()[i]) }
+  claim (result == :accelerating)
+    == (result != :missing_readings
+      and windows[0].growth < windows[1].growth < windows[2].growth < windows[3].growth)
+
+  // Nobody is sent to replace a drive that has stopped growing, or that had just one bad window.
+  claim if result == :accelerating {
+    windows[3].growth > 0 and windows.count(window => window.growth > 0) >= 3
+  }
+
+  if windows.any(window => window.readings != period.window_days + 1) { return :missing_readings }
+  rose = every i in 1..window_count { windows[i].growth > windows[i - 1].growth }
+  if rose { :accelerating } else { :not_accelerating }
+}
+
+spec fn days_in(span: Span) -> Int { span.last - span.first + 1 }

@@ -1,0 +1,38 @@
+import arrays
+
+fn date(text: Str) -> Date { Date.parse(text) else panic("the test's date is valid") }
+
+fn weeks() -> Period { Period.ending(date("2027-01-29"), 7) }
+
+fn complete_weeks(growth: [Size; 4]) -> [Counts; 4] {
+  arrays.map(growth, grown => Counts { readings: 8, growth: grown, latest: 0 })
+}
+
+test "the windows are consecutive, and end on the last day" {
+  ends = weeks().windows().map(span => "{Date.from_day_number(span.last)}")
+  expect ends == ["2027-01-08", "2027-01-15", "2027-01-22", "2027-01-29"]
+  expect Date.from_day_number(weeks().whole().first) == date("2027-01-01")
+}
+
+test "windows that don't fit in the calendar are refused" {
+  expect Period.ending(date("0000-01-05"), 1).whole().first == date("0000-01-01").day_number()
+  expect Period.ending(date("0000-01-04"), 1) fails TooLong {}
+  expect Period.ending(date("9999-12-31"), Int.max_value()) fails TooLong {}
+}
+
+test "three rises are flagged" {
+  expect verdict(weeks(), complete_weeks([0, 1, 2, 3])) == :accelerating
+  expect verdict(weeks(), complete_weeks([5, 6, 20, 21])) == :accelerating
+}
+
+test "a tie or a fall in any window isn't flagged" {
+  growth: [Size; 4] =
+    each([0, 0, 0, 0], [1, 1, 2, 3], [1, 2, 2, 3], [1, 2, 3, 3], [5, 1, 2, 4], [0, 0, 0, 900])
+  expect verdict(weeks(), complete_weeks(growth)) == :not_accelerating
+}
+
+test "one missing reading in any window leaves the drive unjudged" {
+  var windows = complete_weeks([0, 1, 2, 3])
+  windows[each(0..4)].readings = 7
+  expect verdict(weeks(), windows) == :missing_readings
+}
