@@ -7,14 +7,17 @@ pub const window_count = 4
 
 const earliest_day = -719_528  // 0000-01-01
 
-pub type WindowDays = Int where it >= 1
+pub type WindowDays = Int where it >= 1, "must be at least 1"
 
 // The windows that one report looks at.
 pub data Period { last_day: DayNumber, window_days: WindowDays }
   where window_days <= (last_day - earliest_day) / window_count
 
-// The windows would begin before the calendar does.
 pub data TooLong {}
+
+pub TooLong is Shown {
+  fn text(self) -> LogLine { "the windows would begin before the year 0" }
+}
 
 pub fn Period.ending(last: Date, window_days: WindowDays) -> Period {
   last_day = last.day_number()
