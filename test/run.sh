@@ -33,6 +33,13 @@ expect_exit 0 report
 diff expected out
 diff /dev/null err
 
+# A torn line crashes the library, and the report is the same.
+printf '2027-01-05 reallocated=1' >> rack/sda.history
+expect_exit 0 report
+diff expected out
+expect_text err 'killed by signal 6'
+expect_text err 'crashed on sda'
+
 # The library can't open a link, or a name that isn't UTF-8, but those drives are still judged.
 ln -s sda.history rack/link.history
 cp rack/sda.history "rack/$(printf '\377').history"
