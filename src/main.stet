@@ -1,13 +1,17 @@
 // sector-trend report FOLDER [--window DAYS] [--through DATE]
+// sector-trend watch FOLDER [--window DAYS] [--at TIME]
 //
 // Warns of drives whose count of reallocated sectors is growing faster and faster.
 import cli
 import grants
 import io
 import system
-import time { Date }
-import zone { Zone }
+import tasks
+import time { Date, TimeOfDay }
+import zone
+import ./mornings { Mornings, yesterday }
 import ./rack { Rack }
+import ./report { Report }
 import ./trend { Period }
 
 // Warns of drives whose reallocated sectors are growing faster and faster. FOLDER has a file named
@@ -19,31 +23,66 @@ data Options {
 
 type Command =
   | report(folder: cli.File, ReportOptions)  // print one report
+  | watch(folder: cli.File, WatchOptions)    // print a report now, and then each morning
 
 data ReportOptions {
   through: Date?,  // the last day of the last window, if not yesterday
 }
 
+data WatchOptions {
+  // the local time of each report
+  at: TimeOfDay = TimeOfDay { hour: 7, minute: 0, second: 0, ms: 0 },
+}
+
 Options is cli.Cli { command as "COMMAND", window as "--window DAYS" }
 ReportOptions is cli.Cli { through as "--through DATE" }
+WatchOptions is cli.Cli { at as "--at TIME" }
 
-// Today's readings may not have been taken yet, so a report ends the day before.
-fn yesterday(local: Zone) -> Date {
-  local.to_local(Clock.now()).date.plus_days(-1) else panic("the clock is past the year 0")
-}
+// How often the watcher retries a report, and looks at the clock in case it has been set.
+const check_interval = 1m
 
 // Returns the exit code, which is 1 if a history file couldn't be read.
 fn report_once(folder: Path, window_days: trend.WindowDays, through: Date?) -> u8 {
-  period = Period.ending(through else yesterday(zone.local(system.time_zone())), window_days)
+  last_day = through else yesterday(zone.local(system.time_zone()), Clock.now())
+  period = Period.ending(last_day, window_days)
   var drives = Rack.new(folder)
   made = drives.report(grants.readable(folder), period)
   io.write_stdout(made.text())
   if made.unreadable.is_empty() { 0 } else { 1 }
 }
 
+fn watch(folder: Path, window_days: trend.WindowDays, at: TimeOfDay) {
+  schedule = Mornings { local: zone.local(system.time_zone()), at }
+  var drives = Rack.new(folder), reported: Moment? = none
+  loop {
+    now = Clock.now()
+    (this_morning, next_morning) = schedule.around(now)
+    if reported != this_morning {
+      period = Period.ending(yesterday(schedule.local, now), window_days)
+      made: Report? = drives.report(grants.readable(folder), period) catch e {
+        // A folder that can't be read at the start is probably the wrong one.
+        if reported is none and e is io.Error(_) { fail e }
+        Log.line("sector-trend: {e}; trying again in {check_interval}")
+        none
+      }
+
+      if made is some(report) {
+        io.write_stdout("{report.text()}\n")
+        reported = this_morning
+      }
+    }
+
+    if tasks.sleep((next_morning - Clock.now()).clamp(0s, check_interval)) is not :woke { return }
+  }
+}
+
 fn run(options: Options) -> u8 {
   match options.command {
     :report(folder, chosen) => report_once(folder.path(), options.window, chosen.through)
+    :watch(folder, chosen) => {
+      watch(folder.path(), options.window, chosen.at)
+      0
+    }
   }
 }
 

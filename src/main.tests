@@ -1,7 +1,10 @@
 // These tests run the real main and the real library on a simulated machine, where today is
-// 2027-03-01. The library can't see that machine's disk, so the watcher reads the files for it.
-// The scripts in test/ have the library read them itself.
-import server/scenarios { CommandResult, main_host, run_command }
+// 2027-03-01, at 09:00. The library can't see that machine's disk, so the watcher reads the files
+// for it. The scripts in test/ have the library read them itself.
+import server/scenarios {
+  CommandResult, HostProcess, main_host, move_clock, remove_file, run_command, start_command, wait,
+  write_file,
+}
 import ./helpers { history }
 
 fn with_files(files: [(Str, [u8])], scene: fn()) {
@@ -86,6 +89,8 @@ test "a file that can't be read doesn't hold back the others' warnings" with sce
 test "a wrong command line or a missing folder gives no report" with scenarios {
   (arguments, message) = each(
     ("report nowhere", "no such file or folder"),
+    ("watch nowhere", "no such file or folder"),
+    ("watch rack --at 25:00", "--at"),
     ("report rack --window 0", "must be at least 1"),
     ("report rack --window 9223372036854775807", "before the year 0"),
     ("report rack --through 2027-02-30", "--through"),
@@ -93,5 +98,65 @@ test "a wrong command line or a missing folder gives no report" with scenarios {
   with_files([("rack/sda.history", "")], () => {
     ended = run_command(arguments)
     expect ended.exit_code == 2 and ended.stdout == "" and ended.stderr.contains(message)
+  })
+}
+
+fn report_count(watcher: HostProcess) -> Int { watcher.stdout().count("Reallocated sectors") }
+
+test "the watcher reports at its start, and then once each morning" with scenarios {
+  with_files([("rack/sda.history", "")], () => {
+    watcher = start_command("watch rack")
+    wait(21h + 55m)
+    expect report_count(watcher) == 1
+    wait(10m)
+    expect report_count(watcher) == 2
+    wait(23h)
+    expect report_count(watcher) == 2
+  })
+}
+
+test "for weeks, each morning's report is the one that a fresh run prints" with scenarios {
+  with_files([("rack/notes.txt", "")], () => {
+    watcher = start_command("watch rack --window 2 --at 08:00")
+    var counts = List<u32?>(), expected = ""
+    for day in 0..21 {
+      wait(1m)
+      expected.add("{run_command("report rack --window 2").stdout}\n")
+      expect watcher.stdout() == expected
+
+      // Each day adds a reading. One drive's last line is often torn, and another comes and goes.
+      counts.push(u32(day * day))
+      grown = history("2027-03-{(day + 1).zero_pad(2)}", counts)
+      write_file("rack/sda.history", grown)
+      write_file("rack/torn.history", grown[..grown.size - day % 3])
+      if day % 4 == 0 { remove_file("rack/0.history") } else { write_file("rack/0.history", grown) }
+      wait(24h - 1m)
+    }
+
+    expect expected.contains("3 of 3 drives flagged") and expected.contains("8 of 9 readings")
+  })
+}
+
+test "a morning's report is tried again until the folder can be read" with scenarios {
+  with_files([("rack/sda.history", "")], () => {
+    watcher = start_command("watch rack --at 09:30")
+    wait(1m)
+    main_host().edit_disk(disk => disk.denied.push("rack"))
+    wait(1h)
+    expect report_count(watcher) == 1 and watcher.stderr().contains("trying again")
+    main_host().edit_disk(disk => disk.denied.clear())
+    wait(5m)
+    expect report_count(watcher) == 2
+  })
+}
+
+test "a clock that's set forward or back gives one report, for the new date" with scenarios {
+  (days, last_day) = each((10, "2027-03-10"), (-10, "2027-02-18"))
+  with_files([("rack/sda.history", "")], () => {
+    watcher = start_command("watch rack")
+    wait(1m)
+    move_clock(24h * days)
+    wait(5m)
+    expect report_count(watcher) == 2 and watcher.stdout().contains("through {last_day}")
   })
 }
