@@ -32,7 +32,7 @@ pub fn Report.text(self) -> Text {
   flagged = warnings(@period, @surveyed)
   total = @surveyed.size + @unreadable.size
   var text = "Reallocated sectors through {Date.from_day_number(@period.last_day)}: "
-  text.add("{flagged.size} of {total.with_noun("drive", "drives")} flagged\n")
+  text.add("{flagged.size.with_commas()} of {total.with_noun("drive", "drives")} flagged\n")
   if not flagged.is_empty() {
     text.add("\nGrowth in the {@period.window_days.with_noun("day", "days")} up to each date:\n")
     text.add(warning_table(@period, flagged))

@@ -48,9 +48,9 @@ def report(folder, last_day, window):
             flagged.append((path.stem, growth, found[-1]))
 
     drives = "drive" if len(paths) == 1 else "drives"
-    lines = [f"Reallocated sectors through {last_day}: {len(flagged)} of {len(paths)} {drives} flagged"]
+    lines = [f"Reallocated sectors through {last_day}: {len(flagged):,} of {len(paths):,} {drives} flagged"]
     if flagged:
-        lines.append(f"Growth in the {window} {'day' if window == 1 else 'days'} up to each date:")
+        lines.append(f"Growth in the {window:,} {'day' if window == 1 else 'days'} up to each date:")
         lines.append(f"Rank Drive {' '.join(map(str, days[window::window]))} Count")
     flagged.sort(key=lambda drive: (-drive[1][3], drive[0]))
     for rank, (name, growth, count) in enumerate(flagged, 1):
