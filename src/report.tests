@@ -1,11 +1,10 @@
-import arrays
-
 fn weeks() -> Period {
   Period.ending(Date.parse("2027-01-29") else panic("the date is valid"), 7)
 }
 
 fn drive(name: Str, growth: [Size; 4]) -> Surveyed {
-  windows = arrays.map(growth, grown => Counts { readings: 8, growth: grown, latest: 100 })
+  var windows = [Counts { readings: 8, growth: 0, latest: 100 }; 4]
+  for i, grown in growth { windows[i].growth = grown }
   whole = Counts { readings: 29, growth: growth.sum(), latest: 100 }
   Surveyed { name, survey: Survey { windows, whole, last_damaged_line: none } }
 }

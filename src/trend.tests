@@ -1,11 +1,11 @@
-import arrays
-
 fn date(text: Str) -> Date { Date.parse(text) else panic("the test's date is valid") }
 
 fn weeks() -> Period { Period.ending(date("2027-01-29"), 7) }
 
 fn complete_weeks(growth: [Size; 4]) -> [Counts; 4] {
-  arrays.map(growth, grown => Counts { readings: 8, growth: grown, latest: 0 })
+  var windows = [Counts { readings: 8, growth: 0, latest: 0 }; 4]
+  for i, grown in growth { windows[i].growth = grown }
+  windows
 }
 
 test "the windows are consecutive, and end on the last day" {
