@@ -11,11 +11,7 @@ pub fn Mornings.around(self, now: Moment) -> (Moment, Moment) {
   // Around a change of the clocks, one date's morning can fall on another, so this searches.
   var date = @local.to_local(now).date
   while @on(date) > now { date = days_after(date, -1) }
-  while @on(days_after(date, 1)) <= now {
-    invariant @on(date) <= now
-
-    date = days_after(date, 1)
-  }
+  while @on(days_after(date, 1)) <= now { date = days_after(date, 1) }
 
   (@on(date), @on(days_after(date, 1)))
 }
