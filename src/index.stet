@@ -33,7 +33,7 @@ pub foreign type Index
 pub data NotBuilt {}
 
 pub port Indexes {
-  // Makes an index for this file, without reading it, so a torn line can't crash this call.
+  // Makes an index for this file, without reading it.
   Index.open(folder: grants.Readable, file_name: Str) -> Index
     require not file_name.has(0)
 

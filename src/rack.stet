@@ -2,7 +2,6 @@
 import glue
 import grants
 import io
-import reopen
 import tasks
 import ./index { Index, NotBuilt }
 import ./report { Report, Survey, Surveyed, Unreadable }
@@ -27,20 +26,14 @@ pub type Rack { folder: Path, indexes: Map<Text, Index> }  // by drive name
 pub fn Rack.new(folder: Path) -> Rack { Rack { folder, indexes: Map() } }
 
 // Reports on the files as they are now. `grant` lets the library read the rack's folder. It's a
-// parameter since a grant can't be kept in a record. Only main's own task may call this.
+// parameter since a grant can't be kept in a record.
 pub fn Rack.report(edit self, grant: grants.Readable, period: Period) -> Report {
   names = drive_names(@folder)
   @indexes.retain((name, _) => names.has(name))
 
   var made = Report { period }
   for name in names {
-    file_name = "{name}{extension}"
-
-    // One crash loses every drive's index. Each is reopened at its next use, and the update that
-    // follows rebuilds it from its file.
-    index =
-      @indexes.get_or_insert_by(name, () => reopen.after_crash(() => Index.open(grant, file_name)))
-    survey = survey_drive(index, "{@folder}/{file_name}", name, period) catch io.Error(e) {
+    survey = @survey_drive(grant, name, period) catch io.Error(e) {
       made.unreadable.push(Unreadable { name, reason: "{e.reason.error()}" })
       continue
     }
@@ -61,43 +54,70 @@ fn drive_names(folder: Path) -> Set<Text> {
   Set.of(names.sorted())
 }
 
-fn survey_drive(index: Index, file: Path, name: Str, period: Period) -> Survey {
+fn Rack.survey_drive(edit self, grant: grants.Readable, name: Str, period: Period) -> Survey {
   // The library can't read some files that this program can, such as links, or any file once the
   // folder has been replaced. So only our own read, below, decides that a file is unreadable.
-  updated = survey_after(index, name, period, () => index.update()) catch glue.LibraryError(_) {
+  updated = @survey_after(grant, name, period, index => index.update()) catch glue.LibraryError(_) {
     none
   }
 
   if updated is some(survey) { return survey }
 
   // The library would crash on a torn line again, so it's given just the whole ones.
+  file: Path = "{@folder}/{name}{extension}"
   for _ in 0..max_rebuilds {
-    rebuilt = survey_after(index, name, period, () => index.rebuild(whole_lines(io.read(file))))
+    rebuilt = @survey_after(grant, name, period, index => index.rebuild(whole_lines(io.read(file))))
     if rebuilt is some(survey) { return survey }
   }
 
   fail KeepsCrashing { name }
 }
 
-// Calls `build`, and then surveys the index. Returns none if the library crashes meanwhile, or
-// gives counts that shrink as a span widens. A survey is never pieced together from two tries.
-fn survey_after<E: Copy>(
-  index: Index,
+// Calls `build` on the drive's index, and then surveys it. Returns none if the library crashes
+// meanwhile, or gives counts that shrink as a span widens. A survey is never pieced together from
+// two tries.
+fn Rack.survey_after<E: Copy>(
+  edit self,
+  grant: grants.Readable,
   name: Str,
   period: Period,
-  build: concurrent fn() fails E,
+  build: concurrent fn(Index) fails E,
 ) -> Survey? {
-  survey: Survey? = tasks.isolated(() => {
-    build()
-
-    // If the library died between two calls, the index has been reopened and is empty.
-    read_survey(index, period) catch NotBuilt(_) { none }
-  }) catch tasks.StopReport(_) {
+  survey: Survey? = {
+    index = @indexes.get_or_insert_by(name, () => open_index(grant, name))
+    tasks.isolated(() => {
+      build(index)
+      read_survey(index, period) catch NotBuilt(_) { none }
+    })
+  } catch tasks.StopReport(_) {
     none
   }
 
-  if survey is none { Log.line("the index library crashed on {name}") }
+  if survey is none {
+    Log.line("the index library crashed on {name}")
+
+    // One crash loses every drive's index. Each is rebuilt from its file when it's next needed.
+    @indexes.clear()
+  }
+
   survey
+}
+
+// An isolated task's result is copied, and an index can't be, so a new one is passed out in this.
+shared port Handover = Slot { put, take_out }
+
+type Slot { index: Index? = none }
+
+fn Slot.put(edit self, take index: Index) { @index = index }
+fn Slot.take_out(edit self) -> Index? { @index.take() }
+
+// This can't use `reopen.after_crash`, which has to run in main's own task. A crash of the library
+// during that call would end the program.
+fn open_index(grant: grants.Readable, name: Str) -> Index {
+  with Handover = Slot {} {
+    tasks.isolated(() => Handover.put(Index.open(grant, "{name}{extension}")))
+    Handover.take_out() else panic("the task filled the slot")
+  }
 }
 
 fn read_survey(index: Index, period: Period) -> Survey {

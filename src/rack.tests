@@ -6,33 +6,58 @@ import time { Date }
 import ./helpers { history }
 import ./index { Counts, Indexes, Span }
 
-type Fault = works | crashes | was_restarted
+type Call = open | update | rebuild | count | last_damaged_line
+
+// Strikes the next call of its kind. A library that `forgets` says that an index isn't built.
+type Fault = crashes(Call) | forgets
 
 // The list has a provider of its own, since a panic in a shared edit can't be caught.
 port Faults {
-  next() -> Fault
+  strikes(fault: Fault) -> Bool
 }
 
 shared type FaultList { left: List<Fault> }
 
 FaultList is Faults {
-  fn next(edit self) -> Fault {
-    if @left.is_empty() { :works } else { @left.remove(0) }
+  fn strikes(edit self, fault: Fault) -> Bool {
+    if @left.first() != fault { return false }
+    @left.remove(0)
+    true
   }
 }
 
-// Has the next fault at each query.
+fn may_crash(call: Call) {
+  if Faults.strikes(:crashes(call)) { panic("the library crashed") }
+}
+
+// Has the listed faults, in order.
 type FaultyLibrary {}
 
 FaultyLibrary is Indexes {
-  forward open, update, rebuild, last_damaged_line
+  fn open(self, folder: grants.Readable, file_name: Str) -> Index {
+    may_crash(:open)
+    Index.open(folder, file_name)
+  }
+
+  fn update(self, index: Index) fails glue.LibraryError {
+    may_crash(:update)
+    index.update()
+  }
+
+  fn rebuild(self, index: Index, lines: [u8]) {
+    may_crash(:rebuild)
+    index.rebuild(lines)
+  }
 
   fn count(self, index: Index, spans: [Span]) -> List<Counts> fails NotBuilt {
-    match Faults.next() {
-      :works => index.count(spans)
-      :crashes => panic("the library crashed")
-      :was_restarted => fail NotBuilt {}
-    }
+    may_crash(:count)
+    if Faults.strikes(:forgets) { fail NotBuilt {} }
+    index.count(spans)
+  }
+
+  fn last_damaged_line(self, index: Index) -> Size? fails NotBuilt {
+    may_crash(:last_damaged_line)
+    index.last_damaged_line()
   }
 }
 
@@ -58,22 +83,36 @@ fn report_despite(edit rack: Rack, faults: List<Fault>) -> Text {
   with Faults = FaultList { left: faults }, Indexes = FaultyLibrary {} { report_text(edit rack) }
 }
 
-test "crashes don't change a report, or the next one" {
+fn fresh_report() -> Text {
   var rack = Rack.new("testdata/rack")
-  expected = report_text(edit rack)
+  report_text(edit rack)
+}
+
+const all_faults: List<Fault> = Call.all.map(call => Fault.crashes(call)) + [Fault.forgets]
+
+test "crashes in any of the library's calls don't change a report, or the next one" {
+  expected = fresh_report()
   expect expected.contains("2 of 2 drives flagged")
-  expect report_despite(edit rack, [each(Fault.all), each(Fault.all), each(Fault.all)]) == expected
+
+  var rack = Rack.new("testdata/rack")
+  if each(false, true) { _ = report_text(edit rack) }
+  faults: List<Fault> = [each(all_faults), each(all_faults), each(all_faults)]
+
+  // Only the second drive starts with a rebuild, so then the faults can strike all three of them.
+  if faults[0] == :crashes(:rebuild) and not faults.has(:crashes(:update)) {
+    expect report_despite(edit rack, faults) fails KeepsCrashing { name: "torn" }
+  } else {
+    expect report_despite(edit rack, faults) == expected
+  }
+
   expect report_text(edit rack) == expected
 }
 
 test "a library that keeps crashing gives no report, until it works again" {
   var rack = Rack.new("testdata/rack")
-  expected = report_text(edit rack)
-  expect report_despite(edit rack, List.filled(4, Fault.crashes)) fails KeepsCrashing {
-    name: "rising",
-  }
-
-  expect report_text(edit rack) == expected
+  fault = Fault.crashes(each(Call.open, Call.count, Call.last_damaged_line))
+  expect report_despite(edit rack, List.filled(4, fault)) fails KeepsCrashing { name: "rising" }
+  expect report_text(edit rack) == fresh_report()
 }
 
 test "an index is kept while its drive is there, and no longer" {
