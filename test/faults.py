@@ -1,0 +1,85 @@
+#!/usr/bin/env python3
+"""Builds the program with a library that's killed or lies on demand, and checks its reports."""
+import os
+import pathlib
+import re
+import shutil
+import subprocess
+
+TOP = pathlib.Path(__file__).resolve().parent.parent
+FAULTS = pathlib.Path("rack/faults").resolve()
+OPTIONS = ["report", "rack", "--window", "1", "--through", "2027-01-05"]
+GUARD_FIRED = "Ensures at src/index.stet"
+
+# These are the faults in faults.c.
+WORKS, KILLED, NO_GROWTH, ONE_READING, NEGATIVE_GROWTH = ".kgrn"
+
+# The first drive is opened and updated. Then come the counts for four windows, and for the whole.
+FIRST_WINDOW, WHOLE = 2, 6
+
+
+def build_faulty_program():
+    for folder in ["src", "clib"]:
+        shutil.copytree(TOP / folder, f"copy/{folder}")
+    shutil.copy(TOP / "package.stet", "copy")
+    faults = (TOP / "test/faults.c").read_text()
+    pathlib.Path("copy/clib/faults.c").write_text(f'#define FAULTS_PATH "{FAULTS}"\n{faults}')
+    wraps = " ".join(f"-Wl,--wrap={name}" for name in re.findall(r"__wrap_(\w+)", faults))
+    glue = pathlib.Path("copy/src/index.c")
+    glue.write_text(glue.read_text().replace("// cc:", f"// cc: {wraps} clib/faults.c"))
+    subprocess.run(["stet", "build"], cwd="copy", check=True, timeout=300)
+
+
+def fill_rack():
+    os.mkdir("rack")
+    for name, counts in [("a", [10, 11, 13, 16, 20]), ("b", [0, 0, 1, 3, 9]), ("c", [1, 2, 3, 4])]:
+        lines = [f"2027-01-0{day} reallocated={count}\n" for day, count in enumerate(counts, 1)]
+        torn = "2027-01-05 reallocated=7" if name == "b" else ""
+        pathlib.Path(f"rack/{name}.history").write_text("".join(lines) + torn)
+    os.mkfifo(FAULTS)
+
+
+def report_despite(faults):
+    """Returns how the run ended, and how many of the faults it didn't get to."""
+    with open(FAULTS, "r+b", buffering=0) as pipe:
+        pipe.write(faults.encode())
+        ended = subprocess.run(["copy/tmp/main", *OPTIONS], capture_output=True, text=True, timeout=60)
+        pipe.write(b"$")
+        return ended, len(pipe.read(len(faults) + 1)) - 1
+
+
+def check_same_report(faults, logged):
+    ended, left = report_despite(faults)
+    assert (ended.returncode, ended.stdout, left) == (0, EXPECTED, 0), (faults, ended)
+    assert logged in ended.stderr, (faults, ended)
+
+
+def check_kill_in_each_call():
+    """That includes the calls that open and close an index, and those of a rebuild."""
+    _, left = report_despite(WORKS * 1000)
+    calls = 1000 - left
+    assert calls >= 3 * 8, calls
+    for call in range(calls):
+        check_same_report(WORKS * call + KILLED, "killed by signal 9")
+
+
+def check_kills_in_a_row():
+    check_same_report(KILLED * 3, "crashed on a")
+    ended, _ = report_despite(KILLED * 4)
+    assert (ended.returncode, ended.stdout) == (2, ""), ended
+    assert "keeps crashing on a, so there's no report" in ended.stderr, ended
+
+
+def check_wrong_counts():
+    for call, lie in [(WHOLE, NO_GROWTH), (WHOLE, ONE_READING)]:
+        check_same_report(WORKS * call + lie, GUARD_FIRED)
+    check_same_report(WORKS * FIRST_WINDOW + NEGATIVE_GROWTH, "crashed on a")
+
+
+build_faulty_program()
+fill_rack()
+EXPECTED = subprocess.run([os.environ["PROGRAM"], *OPTIONS], capture_output=True, text=True).stdout
+assert "2 of 3 drives flagged" in EXPECTED, EXPECTED
+check_kill_in_each_call()
+check_kills_in_a_row()
+check_wrong_counts()
