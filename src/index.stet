@@ -3,10 +3,21 @@ import glue
 import grants
 import time { DayNumber }
 
+const largest_count = Int(u32.max_value())
+
 // The days from `first` to `last`, including both.
 pub data Span { first: DayNumber, last: DayNumber } where first <= last
 
+pub fn Span.days(self) -> Size { @last - @first + 1 }
+
 pub fn Span.covers(self, other: Span) -> Bool { @first <= other.first and other.last <= @last }
+
+// Whether the parts make up this span, each beginning on the day that the one before it ends.
+fn Span.is_split_into(self, parts: [Span]) -> Bool {
+  parts.first()?.first == @first
+    and parts.last()?.last == @last
+    and every i in 1..parts.size { parts[i].first == parts[i - 1].last }
+}
 
 pub data Counts {
   readings: Size,  // how many days of the span have a reading
@@ -25,6 +36,58 @@ pub fn never_shrink(spans: [Span], counts: [Counts]) -> Bool {
       not spans[wide].covers(spans[narrow]) or counts[wide].is_at_least(counts[narrow])
     }
   }
+}
+
+// Whether each span could have its counts, taken by themselves.
+pub fn fit_their_spans(spans: [Span], counts: [Counts]) -> Bool {
+  counts.size == spans.size and every i in 0..spans.size { counts[i].fit(spans[i]) }
+}
+
+fn Counts.fit(self, span: Span) -> Bool {
+  if @readings == 0 { return @growth == 0 and @latest == 0 }
+  @readings <= span.days() and @growth <= (@readings - 1) * largest_count
+}
+
+// Whether every two spans agree about the days that they share.
+pub fn agree_where_they_overlap(spans: [Span], counts: [Counts]) -> Bool {
+  counts.size == spans.size and every a in 0..spans.size {
+    every b in 0..spans.size { agree(spans[a], counts[a], spans[b], counts[b]) }
+  }
+}
+
+fn agree(span: Span, counts: Counts, other_span: Span, other: Counts) -> Bool {
+  if span.covers(other_span) {
+    extra_readings = counts.readings - other.readings
+    if extra_readings > span.days() - other_span.days() { return false }
+    if extra_readings == 0 and counts != other { return false }
+  }
+
+  if span.last == other_span.last and counts.readings > 0 and other.readings > 0 {
+    if counts.latest != other.latest { return false }
+  }
+
+  // The count can't have climbed by more than it grew.
+  if span.first == other_span.last and counts.readings == span.days() {
+    if counts.latest > other.latest + counts.growth { return false }
+  }
+
+  true
+}
+
+// If the last span is split into the others, says whether their counts add up to its own.
+pub fn add_up(spans: [Span], counts: [Counts]) -> Bool {
+  if counts.size != spans.size { return false }
+  last = spans.size - 1
+  if last < 1 or not spans[last].is_split_into(spans[..last]) { return true }
+
+  // A reading on a day where two parts meet is in both. If that day has none, a rise across it is
+  // in neither.
+  whole = counts[last]
+  meeting_days = last - 1
+  read_twice = counts[..last].sum(part => part.readings) - whole.readings
+  growth = counts[..last].sum(part => part.growth)
+  if read_twice == meeting_days { return growth == whole.growth }
+  0 <= read_twice < meeting_days and growth <= whole.growth
 }
 
 pub foreign type Index
@@ -46,6 +109,9 @@ pub port Indexes {
 
   Index.count(self, spans: [Span]) readonly -> List<Counts> fails NotBuilt
     guarded claim if succeeds { never_shrink(spans, result) }
+    guarded claim if succeeds { fit_their_spans(spans, result) }
+    guarded claim if succeeds { agree_where_they_overlap(spans, result) }
+    guarded claim if succeeds { add_up(spans, result) }
 
   Index.last_damaged_line(self) readonly -> Size? fails NotBuilt
 }

@@ -95,12 +95,82 @@ test "counts that shrink as the span widens are noticed" {
   expect not never_shrink(spans, [narrow])
 }
 
+fn span(first: DayNumber, last: DayNumber) -> Span { Span { first, last } }
+
+fn counted(readings: Size, growth: Size, latest: u32) -> Counts {
+  Counts { readings, growth, latest }
+}
+
+test "counts that no span of that length could have are noticed" {
+  three_days = [span(1, 3)]
+  expect fit_their_spans(three_days, [
+    each(counted(3, 9, 9), counted(2, 4_294_967_295, 4_294_967_295)),
+  ])
+  expect not fit_their_spans(three_days, [])
+
+  wrong = each(
+    counted(4, 0, 0),
+    counted(1, 1, 1),
+    counted(0, 1, 0),
+    counted(0, 0, 1),
+    counted(2, 1 << 32, 0),
+  )
+  expect not fit_their_spans(three_days, [wrong])
+}
+
+test "two spans that disagree about the days that they share are noticed" {
+  (other_span, right, wrong) = each(
+    (span(1, 4), counted(3, 5, 9), counted(4, 5, 9)),    // One more day can't add two readings.
+    (span(1, 4), counted(2, 5, 9), counted(2, 6, 9)),    // Nothing grows without another reading.
+    (span(0, 3), counted(3, 5, 9), counted(3, 5, 8)),    // They end with the same reading.
+    (span(3, 4), counted(2, 3, 12), counted(2, 2, 12)),  // From 9 to 12 is a rise of 3.
+  )
+  spans = [span(1, 3), other_span]
+  expect agree_where_they_overlap(spans, [counted(2, 5, 9), right])
+  expect not agree_where_they_overlap(spans, [counted(2, 5, 9), wrong])
+}
+
+test "parts whose counts don't add up to the whole's are noticed" {
+  spans = [span(0, 2), span(2, 4), span(0, 4)]
+  full = counted(3, 4, 9)
+  expect add_up(spans, [full, full, counted(5, 8, 9)])
+  expect not add_up(spans, [full, full, counted(5, each(7, 9), 9)])
+  expect not add_up(spans, [full, full, counted(4, 8, 9)])
+
+  // With no reading on day 2, the whole can have more growth than its parts, but not less.
+  gappy = counted(2, 4, 9)
+  expect add_up(spans, [gappy, gappy, counted(4, each(8, 20), 9)])
+  expect not add_up(spans, [gappy, gappy, counted(4, 7, 9)])
+  expect not add_up(spans, [gappy, gappy, counted(5, 8, 9)])
+}
+
+// A check that refused true counts would hold back every report.
+test "true counts pass the checks, for every history of six days and three counts" {
+  values: [u32?; 4] = [none, 0, 1, 4_294_967_295]
+  splits = [
+    [span(0, 1), span(1, 2), span(2, 3), span(3, 4), span(0, 4)],
+    [span(0, 2), span(2, 2), span(2, 3), span(3, 5), span(0, 5)],
+  ]
+  for choice in 0..4.pow(6) {
+    var readings = List<(EarlyDay, u32)>()
+    for day in 0..6 {
+      if values[choice / 4.pow(day) % 4] is some(count) { readings.push((day, count)) }
+    }
+
+    for spans in splits {
+      counts = spans.map(part => plain_counts(readings, part))
+      expect never_shrink(spans, counts) and fit_their_spans(spans, counts)
+      expect agree_where_they_overlap(spans, counts) and add_up(spans, counts)
+    }
+  }
+}
+
 // With so few days, generated readings often repeat one or come out of order.
 type EarlyDay = Int where 0 <= it <= 7
 
-fn plain_counts(readings: [(EarlyDay, u32)], span: Span) -> Counts {
+fn plain_counts(readings: [(EarlyDay, u32)], days: Span) -> Counts {
   var counts = Counts { readings: 0, growth: 0, latest: 0 }
-  for day in span.first..=span.last {
+  for day in days.first..=days.last {
     (_, count) = readings.last_where(reading => reading.0 == day) else continue
     if counts.readings > 0 and count > counts.latest { counts.growth += count - counts.latest }
     counts.readings += 1
@@ -117,5 +187,5 @@ test "every span's counts match a walk through the readings" (readings: List<(Ea
     for last in first..=8 { spans.push(Span { first, last }) }
   }
 
-  expect index_of(lines.join("")).count(spans) == spans.map(span => plain_counts(readings, span))
+  expect index_of(lines.join("")).count(spans) == spans.map(days => plain_counts(readings, days))
 }

@@ -74,8 +74,7 @@ fn Rack.survey_drive(edit self, grant: grants.Readable, name: Str, period: Perio
 }
 
 // Calls `build` on the drive's index, and then surveys it. Returns none if the library crashes
-// meanwhile, or gives counts that shrink as a span widens. A survey is never pieced together from
-// two tries.
+// meanwhile, or gives counts that can't be true. A survey is never pieced together from two tries.
 fn Rack.survey_after<E: Copy>(
   edit self,
   grant: grants.Readable,

@@ -68,7 +68,7 @@ fn Report.unjudged_rows(self) -> List<List<Text>> {
   var rows = List<List<Text>>()
   for drive in @surveyed {
     if drive.verdict(@period) != :missing_readings { continue }
-    var reason = "{drive.survey.whole.readings} of {whole.last - whole.first + 1} readings"
+    var reason = "{drive.survey.whole.readings} of {whole.days()} readings"
     if drive.survey.last_damaged_line is some(line) { reason.add("; line {line} is damaged") }
     rows.push([drive.name, reason])
   }

@@ -49,6 +49,11 @@ history_counts __wrap_history_count(const history_index *index, int32_t first, i
   switch (next_fault()) {
     case 'g': counts.growth = 0; break;
     case 'r': counts.readings = 1; break;
+    case '+': counts.growth++; break;
+    case '-': counts.growth--; break;
+    case '>': counts.readings++; break;
+    case '<': counts.readings--; break;
+    case 'l': counts.latest++; break;
     case 'n': counts.growth = -1; break;
   }
   return counts;

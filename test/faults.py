@@ -13,6 +13,7 @@ GUARD_FIRED = "Ensures at src/index.stet"
 
 # These are the faults in faults.c.
 WORKS, KILLED, NO_GROWTH, ONE_READING, NEGATIVE_GROWTH = ".kgrn"
+GROWTH_OFF_BY_ONE, READINGS_OFF_BY_ONE, WRONG_LATEST = "+-", "><", "l"
 
 # The first drive is opened and updated. Then come the counts for four windows, and for the whole.
 FIRST_WINDOW, WHOLE = 2, 6
@@ -71,8 +72,11 @@ def check_kills_in_a_row():
 
 
 def check_wrong_counts():
-    for call, lie in [(WHOLE, NO_GROWTH), (WHOLE, ONE_READING)]:
-        check_same_report(WORKS * call + lie, GUARD_FIRED)
+    for lie in NO_GROWTH + ONE_READING + WRONG_LATEST:
+        check_same_report(WORKS * WHOLE + lie, GUARD_FIRED)
+    for call in range(FIRST_WINDOW, WHOLE + 1):
+        for lie in GROWTH_OFF_BY_ONE + READINGS_OFF_BY_ONE:
+            check_same_report(WORKS * call + lie, GUARD_FIRED)
     check_same_report(WORKS * FIRST_WINDOW + NEGATIVE_GROWTH, "crashed on a")
 
 
