@@ -14,7 +14,7 @@ pub data Report { period: Period, surveyed: List<Surveyed> = [], unreadable: Lis
 fn Surveyed.verdict(self, period: Period) -> Verdict { trend.verdict(period, @survey.windows) }
 fn Surveyed.latest_growth(self) -> Size { @survey.windows[window_count - 1].growth }
 
-// Returns the flagged drives, with the fastest growth first. Ties keep their order.
+// Returns the flagged drives, with the fastest growth first. Ties go by name.
 fn warnings(period: Period, drives: [Surveyed]) -> List<Surveyed> {
   claim is_permutation(
     result,
@@ -24,11 +24,26 @@ fn warnings(period: Period, drives: [Surveyed]) -> List<Surveyed> {
     result[i - 1].survey.windows[3].growth >= result[i].survey.windows[3].growth
   }
 
+  claim every i in 1..result.size {
+    if result[i - 1].survey.windows[3].growth == result[i].survey.windows[3].growth {
+      result[i - 1].name <= result[i].name
+    }
+  }
+
   flagged = drives.filter(drive => drive.verdict(period) == :accelerating)
-  flagged.sorted_by(drive => -drive.latest_growth())
+  flagged.sorted_by(drive => (-drive.latest_growth(), drive.name[..]))
 }
 
 pub fn Report.text(self) -> Text {
+  // Neither table is left out, unless it has no drives.
+  claim if not warnings(@period, @surveyed).is_empty() {
+    result.contains(warning_table(@period, warnings(@period, @surveyed)))
+  }
+
+  claim if not @unjudged_rows().is_empty() {
+    result.ends_with(unicode.format_table(@unjudged_rows(), []))
+  }
+
   flagged = warnings(@period, @surveyed)
   total = @surveyed.size + @unreadable.size
   var text = "Reallocated sectors through {Date.from_day_number(@period.last_day)}: "
@@ -47,6 +62,27 @@ pub fn Report.text(self) -> Text {
 }
 
 fn warning_table(period: Period, flagged: [Surveyed]) -> Text {
+  alignments: [unicode.Align; 7] = [:right, :left, :right, :right, :right, :right, :right]
+  unicode.format_table(warning_rows(period, flagged), alignments)
+}
+
+// Returns a heading, and then a row for each drive.
+fn warning_rows(period: Period, flagged: [Surveyed]) -> List<List<Text>> {
+  claim result.size == flagged.size + 1 and every row in result { row.size == 7 }
+  claim every i in 0..flagged.size {
+    result[i + 1][0] == "{i + 1}"
+      and result[i + 1][1] == flagged[i].name
+      and result[i + 1][6] == "{flagged[i].survey.whole.latest}"
+  }
+
+  // Each window's growth is under the date on which that window ends.
+  claim every w in 0..window_count {
+    result[0][w + 2] == "{Date.from_day_number(period.windows()[w].last)}"
+      and every i in 0..flagged.size {
+        result[i + 1][w + 2] == "+{flagged[i].survey.windows[w].growth}"
+      }
+  }
+
   var heading: List<Text> = ["Rank", "Drive"]
   for window in period.windows() { heading.push("{Date.from_day_number(window.last)}") }
   heading.push("Count")
@@ -59,11 +95,18 @@ fn warning_table(period: Period, flagged: [Surveyed]) -> Text {
     rows.push(row)
   }
 
-  unicode.format_table(rows, [:right, :left, :right, :right, :right, :right, :right])
+  rows
 }
 
 // A drive that has gone quiet mustn't look like a healthy one, so each is named with the reason.
 fn Report.unjudged_rows(self) -> List<List<Text>> {
+  claim every row in result { row.size == 2 }
+  claim result.map(row => row[0])
+    == @surveyed
+        .filter(drive => trend.verdict(@period, drive.survey.windows) == :missing_readings)
+        .map(drive => drive.name)
+      + @unreadable.map(drive => drive.name)
+
   whole = @period.whole()
   var rows = List<List<Text>>()
   for drive in @surveyed {

@@ -14,12 +14,12 @@ test "an empty rack gets just the heading" {
     == "Reallocated sectors through 2027-01-29: 0 of 0 drives flagged\n"
 }
 
-test "flagged drives are ranked by their latest growth, and ties keep their order" {
+test "flagged drives are ranked by their latest growth, and ties go by name" {
   drives = [
-    drive("sda", [5, 6, 7, 8]),
+    drive("sdd", [0, 1, 2, 8]),
     drive("sdb", [50, 50, 50, 50]),
     drive("sdc", [0, 1, 2, 30]),
-    drive("sdd", [0, 1, 2, 8]),
+    drive("sda", [5, 6, 7, 8]),
   ]
   expect Report { period: weeks(), surveyed: drives }.text() == """
     Reallocated sectors through 2027-01-29: 3 of 4 drives flagged
