@@ -9,6 +9,7 @@ import system
 import tasks
 import time { Date, TimeOfDay }
 import zone
+import ./index { Indexes }
 import ./mornings { Mornings, yesterday }
 import ./rack { Rack }
 import ./report { Report }
@@ -38,11 +39,33 @@ Options is cli.Cli { command as "COMMAND", window as "--window DAYS" }
 ReportOptions is cli.Cli { through as "--through DATE" }
 WatchOptions is cli.Cli { at as "--at TIME" }
 
+// A crash of the library is a panic in the call, which only an isolated task survives.
+claim before Indexes.open(_, _) inside rack.catch_crash { true }
+claim before Indexes.update(_) inside rack.catch_crash { true }
+claim before Indexes.rebuild(_, _) inside rack.catch_crash { true }
+claim before Indexes.count(_, _) inside rack.catch_crash { true }
+claim before Indexes.last_damaged_line(_) inside rack.catch_crash { true }
+
+// No counts are taken from an index that has been left as it was since an earlier try or morning.
+claim before Indexes.count(_, _) inside rack.Rack.survey_after {
+  Indexes.update returned _ or Indexes.rebuild returned _
+}
+
 // How often the watcher retries a report, and looks at the clock in case it has been set.
 const check_interval = 1m
 
 // Returns the exit code, which is 1 if a history file couldn't be read.
 fn report_once(folder: Path, window_days: trend.WindowDays, through: Date?) -> u8 {
+  // It prints the report that was made, and nothing else.
+  claim if succeeds {
+    any Rack.report(_, _, period) returned made {
+      io.printed() == made.text().bytes
+        and period.window_days == window_days
+        and (if through is some(date) { period.last_day == date.day_number() })
+        and (result == 0) == made.unreadable.is_empty()
+    }
+  }
+
   last_day = through else yesterday(zone.local(system.time_zone()), Clock.now())
   period = Period.ending(last_day, window_days)
   var drives = Rack.new(folder)
@@ -52,6 +75,12 @@ fn report_once(folder: Path, window_days: trend.WindowDays, through: Date?) -> u
 }
 
 fn watch(folder: Path, window_days: trend.WindowDays, at: TimeOfDay) {
+  claim before io.write_stdout(printed) {
+    last Rack.report(_, _, period) returned made
+      and period.window_days == window_days
+      and printed == "{made.text()}\n".bytes
+  }
+
   schedule = Mornings { local: zone.local(system.time_zone()), at }
   var drives = Rack.new(folder), reported: Moment? = none
   loop {

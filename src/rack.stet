@@ -3,7 +3,7 @@ import glue
 import grants
 import io
 import tasks
-import ./index { Index, NotBuilt }
+import ./index { Index, Indexes, NotBuilt }
 import ./report { Report, Survey, Surveyed, Unreadable }
 import ./trend { Period }
 
@@ -28,11 +28,36 @@ pub fn Rack.new(folder: Path) -> Rack { Rack { folder, indexes: Map() } }
 // Reports on the files as they are now. `grant` lets the library read the rack's folder. It's a
 // parameter since a grant can't be kept in a record.
 pub fn Rack.report(edit self, grant: grants.Readable, period: Period) -> Report {
+  claim if succeeds { result.period == period }
+
+  // Each history file's drive is in the report once, and nothing else is.
+  claim if succeeds {
+    any drive_names(folder) returned names {
+      folder == @folder and is_permutation(drives_in(result), names)
+    }
+  }
+
+  // Each is listed with what its own survey gave, or else that survey couldn't read the file.
+  claim if succeeds {
+    every drive in result.surveyed {
+      any Rack.survey_drive(_, _, name, asked) returned survey {
+        name == drive.name and asked == period and survey == drive.survey
+      }
+    }
+  }
+
+  claim if succeeds {
+    every drive in result.unreadable { Rack.survey_drive(name: drive.name) failed io.Error(_) }
+  }
+
   names = drive_names(@folder)
-  @indexes.retain((name, _) => names.has(name))
+  present = Set.of(names)
+  @indexes.retain((name, _) => present.has(name))
 
   var made = Report { period }
-  for name in names {
+  for at, name in names {
+    invariant is_permutation(drives_in(made), names[..at])
+
     survey = @survey_drive(grant, name, period) catch io.Error(e) {
       made.unreadable.push(Unreadable { name, reason: "{e.reason.error()}" })
       continue
@@ -44,17 +69,37 @@ pub fn Rack.report(edit self, grant: grants.Readable, period: Period) -> Report 
   made
 }
 
+spec fn drives_in(made: Report) -> [Text] {
+  made.surveyed.map(drive => drive.name) + made.unreadable.map(drive => drive.name)
+}
+
 // They're sorted, so that a report doesn't depend on when each drive was first seen.
-fn drive_names(folder: Path) -> Set<Text> {
-  var names = List<Text>()
-  for file_name in io.list_names(folder) {
-    if file_name.strip_suffix(extension) is some(name) and not name.is_empty() { names.push(name) }
+fn drive_names(folder: Path) -> List<Text> {
+  claim if succeeds {
+    any io.list_names(listed) returned file_names {
+      listed == folder and is_permutation(result, file_names.filter_map(drive_name))
+    }
   }
 
-  Set.of(names.sorted())
+  claim if succeeds { result.is_sorted() }
+
+  io.list_names(folder).filter_map(drive_name).sorted()
+}
+
+fn drive_name(file_name: Str) -> Text? {
+  claim (result is not none) == (file_name.ends_with(".history") and file_name != ".history")
+  claim if result is some(name) { file_name == "{name}.history" }
+
+  name = try file_name.strip_suffix(extension)
+  if name.is_empty() { none } else { name }
 }
 
 fn Rack.survey_drive(edit self, grant: grants.Readable, name: Str, period: Period) -> Survey {
+  claim if succeeds { is_answer_for(period, result) }
+
+  // No crash or error of the library makes a drive count as unreadable.
+  claim if fails io.Error(_) { io.read failed _ }
+
   // The library can't read some files that this program can, such as links, or any file once the
   // folder has been replaced. So only our own read, below, decides that a file is unreadable.
   updated = @survey_after(grant, name, period, index => index.update()) catch glue.LibraryError(_) {
@@ -63,14 +108,22 @@ fn Rack.survey_drive(edit self, grant: grants.Readable, name: Str, period: Perio
 
   if updated is some(survey) { return survey }
 
-  // The library would crash on a torn line again, so it's given just the whole ones.
   file: Path = "{@folder}/{name}{extension}"
   for _ in 0..max_rebuilds {
-    rebuilt = @survey_after(grant, name, period, index => index.rebuild(whole_lines(io.read(file))))
+    rebuilt = @survey_after(grant, name, period, index => rebuild(index, file))
     if rebuilt is some(survey) { return survey }
   }
 
   fail KeepsCrashing { name }
+}
+
+// The library would crash on a torn line again, so it's given just the whole ones.
+fn rebuild(index: Index, file: Path) {
+  claim before Indexes.rebuild(_, lines) {
+    last io.read(path, _) returned history and path == file and lines == whole_lines(history)
+  }
+
+  index.rebuild(whole_lines(io.read(file)))
 }
 
 // Calls `build` on the drive's index, and then surveys it. Returns none if the library crashes
@@ -84,7 +137,7 @@ fn Rack.survey_after<E: Copy>(
 ) -> Survey? {
   survey: Survey? = {
     index = @indexes.get_or_insert_by(name, () => open_index(grant, name))
-    tasks.isolated(() => {
+    catch_crash(() => {
       build(index)
       read_survey(index, period) catch NotBuilt(_) { none }
     })
@@ -102,6 +155,12 @@ fn Rack.survey_after<E: Copy>(
   survey
 }
 
+// Fails with a `tasks.StopReport` if the library crashes during `calls`. This has a name of its own
+// so that the claims in main.stet can refer to it.
+fn catch_crash<R: Copy + Owned, E: Copy>(calls: concurrent fn() -> R fails E) -> R {
+  tasks.isolated(calls)
+}
+
 // An isolated task's result is copied, and an index can't be, so a new one is passed out in this.
 shared port Handover = Slot { put, take_out }
 
@@ -114,12 +173,37 @@ fn Slot.take_out(edit self) -> Index? { @index.take() }
 // during that call would end the program.
 fn open_index(grant: grants.Readable, name: Str) -> Index {
   with Handover = Slot {} {
-    tasks.isolated(() => Handover.put(Index.open(grant, "{name}{extension}")))
+    catch_crash(() => Handover.put(Index.open(grant, "{name}{extension}")))
     Handover.take_out() else panic("the task filled the slot")
   }
 }
 
+// Whether one answer from the library gave these counts, for the period's windows and its whole.
+spec fn is_answer_for(period: Period, survey: Survey) -> Bool {
+  any Indexes.count(_, spans) returned counts {
+    spans.size == 5
+      and counts.size == 5
+      and (every i in 0..trend.window_count {
+        spans[i] == period.windows()[i] and counts[i] == survey.windows[i]
+      })
+      and spans[4] == period.whole()
+      and counts[4] == survey.whole
+  }
+}
+
 fn read_survey(index: Index, period: Period) -> Survey {
+  claim if succeeds { is_answer_for(period, result) }
+
+  // A report can't contradict itself, as by "29 of 29 readings" for a drive that isn't judged.
+  claim if succeeds {
+    (trend.verdict(period, result.windows) != :missing_readings)
+      == (result.whole.readings == period.whole().days())
+  }
+
+  claim if succeeds and trend.verdict(period, result.windows) != :missing_readings {
+    result.windows.sum(window => window.growth) == result.whole.growth
+  }
+
   [a, b, c, d] = period.windows()
   counts = index.count([a, b, c, d, period.whole()])
   Survey {
