@@ -16,11 +16,11 @@ struct Index {
   char path[];
 };
 
-static Index *index_Index_open(Text folder, Text file_name) {
+static Index *index_Index_open(Text folder, Bytes file_name) {
   size_t path_size = folder.size + file_name.size + sizeof "/";
   Index *self = calloc(1, sizeof *self + path_size);
   if (!self || !(self->history = history_new())) abort();
-  snprintf(self->path, path_size, "%s/%s", folder.data, file_name.data);
+  snprintf(self->path, path_size, "%s/%.*s", folder.data, (int)file_name.size, (const char *)file_name.data);
   pthread_mutex_init(&self->lock, NULL);
   return self;
 }

@@ -96,8 +96,8 @@ pub foreign type Index
 pub data NotBuilt {}
 
 pub port Indexes {
-  // Makes an index for this file, without reading it.
-  Index.open(folder: grants.Readable, file_name: Str) -> Index
+  // Makes an index for this file, without reading it. The name is as it's spelled on the disk.
+  Index.open(folder: grants.Readable, file_name: [u8]) -> Index
     require not file_name.has(0)
 
   // Catches up with the file, or fails if the library can't read it. The library crashes if the

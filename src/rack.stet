@@ -2,6 +2,7 @@
 import glue
 import grants
 import io
+import system
 import tasks
 import ./index { Index, Indexes, NotBuilt }
 import ./report { Report, Survey, Surveyed, Unreadable }
@@ -172,8 +173,9 @@ fn Slot.take_out(edit self) -> Index? { @index.take() }
 // This can't use `reopen.after_crash`, which has to run in main's own task. A crash of the library
 // during that call would end the program.
 fn open_index(grant: grants.Readable, name: Str) -> Index {
+  file_name = system.raw_name_bytes("{name}{extension}")
   with Handover = Slot {} {
-    catch_crash(() => Handover.put(Index.open(grant, "{name}{extension}")))
+    catch_crash(() => Handover.put(Index.open(grant, file_name)))
     Handover.take_out() else panic("the task filled the slot")
   }
 }

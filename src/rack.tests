@@ -34,7 +34,7 @@ fn may_crash(call: Call) {
 type FaultyLibrary {}
 
 FaultyLibrary is Indexes {
-  fn open(self, folder: grants.Readable, file_name: Str) -> Index {
+  fn open(self, folder: grants.Readable, file_name: [u8]) -> Index {
     may_crash(:open)
     Index.open(folder, file_name)
   }

@@ -40,7 +40,7 @@ diff expected out
 expect_text err 'killed by signal 6'
 expect_text err 'crashed on sda'
 
-# The library can't open a link, or a name that isn't UTF-8, but those drives are still judged.
+# The library can't open a link, but that drive is still judged, like one whose name isn't UTF-8.
 ln -s sda.history rack/link.history
 cp rack/sda.history "rack/$(printf '\377').history"
 expect_exit 0 report
@@ -53,6 +53,13 @@ ln -s nowhere rack/dangling.history
 expect_exit 1 report
 expect_text out '3 of 6 drives flagged'
 [ "$(grep -c "can't be read" out)" = 3 ]
+
+# Inside the program, the byte 0xff in a name stands as U+10FEFF. A file may really have that name.
+mkdir names
+head -n 5 rack/sda.history > "names/$(printf '\377').history"
+touch "names/$(printf '\364\217\273\277').history"
+expect_exit 0 "$PROGRAM" report names --window 1 --through 2027-01-05
+expect_text out '1 of 2 drives flagged'
 
 expect_exit 2 "$PROGRAM" report missing
 expect_text err 'no such file or folder'
