@@ -1,14 +1,19 @@
 /* Changes a file in random ways, and checks that an index that's kept up to date always gives the
- * same answers as a new one. test/library.sh runs this. */
+ * same answers as a new one. It then tries the library's edges and errors, for the sanitizers to
+ * watch. test/library.sh runs this. */
 #include <assert.h>
+#include <errno.h>
 #include <signal.h>
+#include <stdbool.h>
 #include <stdio.h>
 #include <stdlib.h>
 #include <string.h>
+#include <sys/stat.h>
 #include <sys/wait.h>
 #include <unistd.h>
 
 #include "history_index.h"
+#include "history_line.h"
 
 enum { JANUARY_1 = 20819, DAYS = 12, MAX_SIZE = 2000, ROUNDS = 20000 };
 
@@ -50,6 +55,72 @@ static void expect_crash_on_torn_line(history_index *index) {
   assert(wait(&status) > 0 && WIFSIGNALED(status) && WTERMSIG(status) == SIGABRT);
 }
 
+/* Each line gets a buffer of just its size, so that reading one byte too many is caught. */
+static history_line_kind parse_alone(const char *line, size_t length) {
+  char *alone = memcpy(malloc(length), line, length);
+  history_reading reading;
+  history_line_kind kind = history_parse_line(alone, length, &reading);
+  free(alone);
+  return kind;
+}
+
+static void parse_every_cut_and_changed_byte(void) {
+  char line[] = "9999-12-31 a=2027-01-0 reallocated=4294967295\t2027-01-0";
+  assert(parse_alone(line, strlen(line)) == HISTORY_READING);
+  for (size_t at = 0; at < sizeof line - 1; at++) {
+    char original = line[at];
+    for (int byte = 0; byte < 256; byte++) {
+      line[at] = (char)byte;
+      for (size_t length = at; length < sizeof line; length++) parse_alone(line, length);
+    }
+    line[at] = original;
+  }
+}
+
+static history_counts totals(const history_index *index) {
+  return history_count(index, INT32_MIN, INT32_MAX);
+}
+
+static void load_extremes(history_index *index) {
+  const char lines[] = "9999-12-31 reallocated=4294967295\n0000-01-01 reallocated=0\n";
+  assert(history_load(index, lines, sizeof lines - 1) == 0);
+  assert(totals(index).readings == 2 && totals(index).growth == UINT32_MAX);
+  assert(history_count(index, INT32_MAX, INT32_MIN).readings == 0);
+}
+
+static bool is_out_of_memory;
+void *__real_realloc(void *old, size_t bytes);
+void *__wrap_realloc(void *old, size_t bytes) {
+  return is_out_of_memory && old ? NULL : __real_realloc(old, bytes);
+}
+
+static int lowest_free_descriptor(void) {
+  int descriptor = dup(STDERR_FILENO);
+  close(descriptor);
+  return descriptor;
+}
+
+static void expect_error(history_index *index, const char *path, int error) {
+  load_extremes(index);
+  int descriptor = lowest_free_descriptor();
+  assert(history_update(index, path) == error && totals(index).readings == 0);
+  assert(lowest_free_descriptor() == descriptor);
+}
+
+static void expect_errors_to_leave_nothing(history_index *index) {
+  assert(mkfifo("pipe", 0600) == 0 && symlink("drive.history", "link") == 0);
+  expect_error(index, "missing", ENOENT);
+  expect_error(index, ".", EINVAL);
+  expect_error(index, "pipe", EINVAL);
+  expect_error(index, "link", ELOOP);
+
+  for (size = 0; size < MAX_SIZE;) size += (size_t)sprintf(text + size, "2027-01-01 reallocated=1\n");
+  save();
+  is_out_of_memory = true;
+  expect_error(index, "drive.history", ENOMEM);
+  is_out_of_memory = false;
+}
+
 int main(void) {
   history_index *kept = history_new(), *fresh = history_new();
   for (int round = 0; round < ROUNDS; round++) {
@@ -60,6 +131,8 @@ int main(void) {
   }
   assert(history_count(kept, JANUARY_1, JANUARY_1 + DAYS).readings > 0);
   expect_crash_on_torn_line(kept);
+  parse_every_cut_and_changed_byte();
+  expect_errors_to_leave_nothing(kept);
   history_free(kept);
   history_free(fresh);
 }
