@@ -3,10 +3,12 @@
 import os
 import pathlib
 import re
-import shutil
 import subprocess
+import sys
 
-TOP = pathlib.Path(__file__).resolve().parent.parent
+sys.dont_write_bytecode = True
+import variant
+
 FAULTS = pathlib.Path("rack/faults").resolve()
 OPTIONS = ["report", "rack", "--window", "1", "--through", "2027-01-05"]
 GUARD_FIRED = "Ensures at src/index.stet"
@@ -20,15 +22,12 @@ FIRST_WINDOW, WHOLE = 2, 6
 
 
 def build_faulty_program():
-    for folder in ["src", "clib"]:
-        shutil.copytree(TOP / folder, f"copy/{folder}")
-    shutil.copy(TOP / "package.stet", "copy")
-    faults = (TOP / "test/faults.c").read_text()
-    pathlib.Path("copy/clib/faults.c").write_text(f'#define FAULTS_PATH "{FAULTS}"\n{faults}')
+    faults = (variant.TOP / "test/faults.c").read_text()
     wraps = " ".join(f"-Wl,--wrap={name}" for name in re.findall(r"__wrap_(\w+)", faults))
-    glue = pathlib.Path("copy/src/index.c")
-    glue.write_text(glue.read_text().replace("// cc:", f"// cc: {wraps} clib/faults.c"))
-    subprocess.run(["stet", "build"], cwd="copy", check=True, timeout=300)
+    return variant.build(
+        replaced={"src/index.c": ("// cc:", f"// cc: {wraps} clib/faults.c")},
+        appended={"clib/faults.c": f'#define FAULTS_PATH "{FAULTS}"\n{faults}'},
+    )
 
 
 def fill_rack():
@@ -44,7 +43,7 @@ def report_despite(faults):
     """Returns how the run ended, and how many of the faults it didn't get to."""
     with open(FAULTS, "r+b", buffering=0) as pipe:
         pipe.write(faults.encode())
-        ended = subprocess.run(["copy/tmp/main", *OPTIONS], capture_output=True, text=True, timeout=60)
+        ended = subprocess.run([FAULTY_PROGRAM, *OPTIONS], capture_output=True, text=True, timeout=60)
         pipe.write(b"$")
         return ended, len(pipe.read(len(faults) + 1)) - 1
 
@@ -80,7 +79,7 @@ def check_wrong_counts():
     check_same_report(WORKS * FIRST_WINDOW + NEGATIVE_GROWTH, "crashed on a")
 
 
-build_faulty_program()
+FAULTY_PROGRAM = build_faulty_program()
 fill_rack()
 EXPECTED = subprocess.run([os.environ["PROGRAM"], *OPTIONS], capture_output=True, text=True).stdout
 assert "2 of 3 drives flagged" in EXPECTED, EXPECTED
