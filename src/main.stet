@@ -81,6 +81,9 @@ fn watch(folder: Path, window_days: trend.WindowDays, at: TimeOfDay) {
       and printed == "{made.text()}\n".bytes
   }
 
+  // However often the library crashes, the watcher doesn't give up.
+  claim never (fails rack.KeepsCrashing(_))
+
   schedule = Mornings { local: zone.local(system.time_zone()), at }
   var drives = Rack.new(folder), reported: Moment? = none
   loop {

@@ -1,10 +1,12 @@
 #!/usr/bin/env python3
 """Builds the program with a library that's killed or lies on demand, and checks its reports."""
+import datetime
 import os
 import pathlib
 import re
 import subprocess
 import sys
+import threading
 
 sys.dont_write_bytecode = True
 import variant
@@ -70,6 +72,24 @@ def check_kills_in_a_row():
     assert "keeps crashing on a, so there's no report" in ended.stderr, ended
 
 
+def check_watcher_outlasts_kills():
+    """Its first report is held back, so it prints nothing until it tries again in the morning."""
+    morning = datetime.datetime.now(datetime.timezone.utc) + datetime.timedelta(seconds=5)
+    command = [FAULTY_PROGRAM, "watch", "rack", "--at", f"{morning:%H:%M:%S}"]
+    with open(FAULTS, "r+b", buffering=0) as pipe, open("watch.log", "w") as log:
+        pipe.write(KILLED.encode() * 4)
+        watcher = subprocess.Popen(command, stdout=subprocess.PIPE, stderr=log, env={"TZ": "UTC0"})
+        deadline = threading.Timer(90, watcher.kill)
+        deadline.start()
+        heading = watcher.stdout.readline()
+        deadline.cancel()
+        watcher.terminate()
+        watcher.wait()
+    logged = pathlib.Path("watch.log").read_text()
+    assert heading.endswith(b" of 3 drives flagged\n"), (heading, logged)
+    assert "keeps crashing on a, so there's no report; trying again" in logged, logged
+
+
 def check_wrong_counts():
     for lie in NO_GROWTH + ONE_READING + WRONG_LATEST:
         check_same_report(WORKS * WHOLE + lie, GUARD_FIRED)
@@ -85,4 +105,5 @@ EXPECTED = subprocess.run([os.environ["PROGRAM"], *OPTIONS], capture_output=True
 assert "2 of 3 drives flagged" in EXPECTED, EXPECTED
 check_kill_in_each_call()
 check_kills_in_a_row()
+check_watcher_outlasts_kills()
 check_wrong_counts()
