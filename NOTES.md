@@ -19,7 +19,6 @@
 - Lines may come in any order. If a day has several readings, the last in the file counts.
 - A line is damaged, and skipped, if its date doesn't exist, if it has a zero byte, or unless it has exactly one count from 0 to 4,294,967,295. Blank lines are ignored. A drive that isn't judged is listed with its last damaged line.
 - A torn line that someone has finished with a newline can't be told from a real reading.
-- Drives with the same latest growth are ranked by name.
 - A history file may be a link, but not one that leads out of the folder.
 - If a morning's report can't be made, the watcher says why and tries again each minute. It exits with 2 if it can't list the folder at its start, or can't write its output.
 - If the clock is set to another day, or the machine sleeps through a morning, the watcher prints one report for the day that it now is.

@@ -51,6 +51,9 @@ claim before Indexes.count(_, _) inside rack.Rack.survey_after {
   Indexes.update returned _ or Indexes.rebuild returned _
 }
 
+// Every rebuild goes through the function that's proved to leave out a torn line.
+claim never uses Indexes.rebuild except [rack.rebuild]
+
 // How often the watcher retries a report, and looks at the clock in case it has been set.
 const check_interval = 1m
 
