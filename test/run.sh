@@ -61,6 +61,14 @@ touch "names/$(printf '\364\217\273\277').history"
 expect_exit 0 "$PROGRAM" report names --window 1 --through 2027-01-05
 expect_text out '1 of 2 drives flagged'
 
+# A file whose size has been corrupted doesn't hold back the others' warnings. It takes no space.
+mkdir sizes
+head -n 5 rack/sda.history > sizes/sda.history
+truncate -s 1T sizes/huge.history
+expect_exit 1 env STET_MEMORY=1G STET_FOREIGN_MB=1000 "$PROGRAM" report sizes --window 1 --through 2027-01-05
+expect_text out '1 of 2 drives flagged'
+expect_text out "huge  can't be read"
+
 expect_exit 2 "$PROGRAM" report missing
 expect_text err 'no such file or folder'
 
