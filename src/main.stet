@@ -54,6 +54,10 @@ claim before Indexes.count(_, _) inside rack.Rack.survey_after {
 // Every rebuild goes through the function that's proved to leave out a torn line.
 claim never uses Indexes.rebuild except [rack.rebuild]
 
+// No file is read without a limit, since running out of memory would hold back every warning.
+claim before io.read(_, max_bytes) inside rack.Rack.report { max_bytes == 256 << 20 }
+claim never uses files except [io.read, io.list_names, system.time_zone, Indexes]
+
 // How often the watcher retries a report, and looks at the clock in case it has been set.
 const check_interval = 1m
 

@@ -1,5 +1,5 @@
 #!/usr/bin/env python3
-"""Runs the built program on a large rack, and on the longest history that the calendar allows."""
+"""Runs the built program on a large rack, on the longest history, and on files of any size."""
 import datetime
 import os
 import pathlib
@@ -10,11 +10,13 @@ sys.dont_write_bytecode = True
 import model
 
 LAST_DAY = datetime.date(2027, 1, 6)
+MAX_BYTES = 256 << 20
 
 
-def report(*arguments):
+def report(*arguments, exit_code=0):
     command = [os.environ["PROGRAM"], "report", *arguments]
-    ended = subprocess.run(command, capture_output=True, text=True, check=True, timeout=60)
+    ended = subprocess.run(command, capture_output=True, text=True, timeout=60)
+    assert ended.returncode == exit_code, (ended.returncode, ended.stderr[-2000:])
     return model.squeeze(ended.stdout), ended.stderr.count("the index library crashed")
 
 
@@ -51,5 +53,27 @@ def check_longest_history():
     assert lines[3] == f"1 sda {growth} {largest}", lines
 
 
+def check_every_size():
+    """A file's size decides its own drive's fate and no other's, whichever side reads the file."""
+    rising = "".join(f"2027-01-0{day} reallocated={day * day}\n" for day in range(1, 6)).encode()
+    os.mkdir("sizes")
+    pathlib.Path("sizes/small.history").write_bytes(rising)
+    for size in [1 << 20, MAX_BYTES, MAX_BYTES + 1, 1 << 32, 1 << 40]:
+        for ending in [b"\n", b"2"]:  # After a torn line, the program reads the file itself.
+            with open("sizes/sized.history", "wb") as file:
+                file.write(rising)
+                file.seek(size - 1)  # The hole takes no space.
+                file.write(ending)
+
+            fits = size <= MAX_BYTES
+            options = ["--window", "1", "--through", "2027-01-05"]
+            lines, crashes = report("sizes", *options, exit_code=0 if fits else 1)
+            expected = ["1 sized +3 +5 +7 +9 25", "2 small +3 +5 +7 +9 25"] if fits else [
+                "1 small +3 +5 +7 +9 25", "Not judged:", "sized can't be read: it's too large"
+            ]
+            assert (lines[3:], crashes) == (expected, fits and ending != b"\n"), (size, ending, lines)
+
+
 check_large_rack()
 check_longest_history()
+check_every_size()
