@@ -120,11 +120,12 @@ int history_load(history_index *index, const char *text, size_t size) {
 }
 
 /* The caller frees `*text`, even after an error. */
-static int read_all(int file, char **text, size_t *size) {
+static int read_all(int file, size_t max_bytes, char **text, size_t *size) {
   struct stat status;
   if (fstat(file, &status) != 0) return errno;
   if (!S_ISREG(status.st_mode)) return EINVAL;
   size_t expected = (size_t)status.st_size;
+  if (expected > max_bytes) return EFBIG;
   if (!(*text = malloc(expected + 1))) return ENOMEM;
   while (*size < expected) {
     ssize_t got = read(file, *text + *size, expected - *size);
@@ -144,12 +145,12 @@ static int catch_up(history_index *index, const char *text, size_t size) {
   return add_lines(index, text + known, size - known);
 }
 
-int history_update(history_index *index, const char *path) {
+int history_update(history_index *index, const char *path, size_t max_bytes) {
   char *text = NULL;
   size_t size = 0;
   /* Without O_NONBLOCK, a named pipe would block here forever. */
   int file = open(path, O_RDONLY | O_NONBLOCK | O_NOFOLLOW | O_CLOEXEC);
-  int error = file < 0 ? errno : read_all(file, &text, &size);
+  int error = file < 0 ? errno : read_all(file, max_bytes, &text, &size);
   if (file >= 0) close(file);
   if (error) clear(index);
   else error = catch_up(index, text, size);

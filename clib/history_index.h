@@ -33,8 +33,8 @@ int history_load(history_index *index, const char *text, size_t size);
 
 /* Brings the index up to date with the file. If that has only been appended to, just the new lines
  * are parsed. Returns 0, or else an errno value, and then the index is empty. The path has to name
- * a regular file, and not a link. */
-int history_update(history_index *index, const char *path);
+ * a regular file, and not a link. One of more than `max_bytes` gives EFBIG, and isn't read. */
+int history_update(history_index *index, const char *path, size_t max_bytes);
 
 /* Counts from the day `first` to the day `last`, including both. Day 0 is 1970-01-01. */
 history_counts history_count(const history_index *index, int32_t first, int32_t last);

@@ -31,9 +31,9 @@ static void index_free_Index(Index *self) {
   free(self);
 }
 
-static StetOutcome index_Index_update(Index *self, StetOutcome ok(void)) {
+static StetOutcome index_Index_update(Index *self, int64_t max_bytes, StetOutcome ok(void)) {
   pthread_mutex_lock(&self->lock);
-  int error = history_update(self->history, self->path);
+  int error = history_update(self->history, self->path, (size_t)max_bytes);
   self->is_built = error == 0;
   pthread_mutex_unlock(&self->lock);
   return error ? stet_fail("%s", strerror(error)) : ok();

@@ -100,9 +100,9 @@ pub port Indexes {
   Index.open(folder: grants.Readable, file_name: [u8]) -> Index
     require not file_name.has(0)
 
-  // Catches up with the file, or fails if the library can't read it. The library crashes if the
-  // file ends in a torn line.
-  Index.update(self) fails glue.LibraryError
+  // Catches up with the file, or fails if the library can't read it or it's too large. The library
+  // crashes if the file ends in a torn line.
+  Index.update(self, max_bytes: Size) fails glue.LibraryError
 
   // Replaces the index with one of these lines. The library crashes if the last has no newline.
   Index.rebuild(self, lines: [u8])

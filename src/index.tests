@@ -74,7 +74,7 @@ test "an update indexes the file, in place of whatever was there" {
   index = open("rising.history")
   index.rebuild("2020-01-01 reallocated=900\nnonsense\n")
   for _ in 0..2 {
-    index.update()
+    index.update(max_bytes: 1000)
     expect index.count([all_time]) == [Counts { readings: 6, growth: 11, latest: 21 }]
     expect index.last_damaged_line() is none
   }
@@ -82,7 +82,7 @@ test "an update indexes the file, in place of whatever was there" {
 
 test "an update that can't read the file leaves no old counts behind" {
   index = index_of("2027-01-01 reallocated=1\n")
-  expect index.update() fails glue.LibraryError { .. }
+  expect index.update(max_bytes: 1000) fails glue.LibraryError { .. }
   expect index.count([all_time]) fails NotBuilt {}
 }
 

@@ -41,7 +41,7 @@ WatchOptions is cli.Cli { at as "--at TIME" }
 
 // A crash of the library is a panic in the call, which only an isolated task survives.
 claim before Indexes.open(_, _) inside rack.catch_crash { true }
-claim before Indexes.update(_) inside rack.catch_crash { true }
+claim before Indexes.update(_, _) inside rack.catch_crash { true }
 claim before Indexes.rebuild(_, _) inside rack.catch_crash { true }
 claim before Indexes.count(_, _) inside rack.catch_crash { true }
 claim before Indexes.last_damaged_line(_) inside rack.catch_crash { true }
@@ -55,8 +55,9 @@ claim before Indexes.count(_, _) inside rack.Rack.survey_after {
 claim never uses Indexes.rebuild except [rack.rebuild]
 
 // No file is read without a limit, since running out of memory would hold back every warning.
+// Both readers have the same one, so that a crash doesn't decide whether a file is too large.
+claim before Indexes.update(_, max_bytes) { max_bytes == 256 << 20 }
 claim before io.read(_, max_bytes) inside rack.Rack.report { max_bytes == 256 << 20 }
-claim never uses files except [io.read, io.list_names, system.time_zone, Indexes]
 
 // How often the watcher retries a report, and looks at the clock in case it has been set.
 const check_interval = 1m

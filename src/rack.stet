@@ -10,6 +10,9 @@ import ./trend { Period }
 
 const extension = ".history"
 
+// There's room for thousands of years of readings, but not for a file whose size is corrupt.
+const max_history_bytes = 256 << 20
+
 // One rebuild gets past a torn line. The others are for a library that's killed meanwhile.
 const max_rebuilds = 3
 
@@ -50,6 +53,9 @@ pub fn Rack.report(edit self, grant: grants.Readable, period: Period) -> Report 
   claim if succeeds {
     every drive in result.unreadable { Rack.survey_drive(name: drive.name) failed io.Error(_) }
   }
+
+  // No file is read in a way that gets around the limit on its size, which main.stet claims.
+  claim never uses files except [io.list_names, io.read, Indexes]
 
   names = drive_names(@folder)
   present = Set.of(names)
@@ -103,9 +109,7 @@ fn Rack.survey_drive(edit self, grant: grants.Readable, name: Str, period: Perio
 
   // The library can't read some files that this program can, such as links, or any file once the
   // folder has been replaced. So only our own read, below, decides that a file is unreadable.
-  updated = @survey_after(grant, name, period, index => index.update()) catch glue.LibraryError(_) {
-    none
-  }
+  updated = @survey_after(grant, name, period, update) catch glue.LibraryError(_) { none }
 
   if updated is some(survey) { return survey }
 
@@ -118,13 +122,15 @@ fn Rack.survey_drive(edit self, grant: grants.Readable, name: Str, period: Perio
   fail KeepsCrashing { name }
 }
 
+fn update(index: Index) { index.update(max_history_bytes) }
+
 // The library would crash on a torn line again, so it's given just the whole ones.
 fn rebuild(index: Index, file: Path) {
   claim before Indexes.rebuild(_, lines) {
     last io.read(path, _) returned history and path == file and lines == whole_lines(history)
   }
 
-  index.rebuild(whole_lines(io.read(file)))
+  index.rebuild(whole_lines(io.read(file, max_history_bytes)))
 }
 
 // Calls `build` on the drive's index, and then surveys it. Returns none if the library crashes

@@ -39,9 +39,9 @@ FaultyLibrary is Indexes {
     Index.open(folder, file_name)
   }
 
-  fn update(self, index: Index) fails glue.LibraryError {
+  fn update(self, index: Index, max_bytes: Size) fails glue.LibraryError {
     may_crash(:update)
-    index.update()
+    index.update(max_bytes)
   }
 
   fn rebuild(self, index: Index, lines: [u8]) {

@@ -12,7 +12,7 @@
 history_index *__real_history_new(void);
 void __real_history_free(history_index *index);
 int __real_history_load(history_index *index, const char *text, size_t size);
-int __real_history_update(history_index *index, const char *path);
+int __real_history_update(history_index *index, const char *path, size_t max_bytes);
 history_counts __real_history_count(const history_index *index, int32_t first, int32_t last);
 size_t __real_history_last_damaged_line(const history_index *index);
 
@@ -39,9 +39,9 @@ int __wrap_history_load(history_index *index, const char *text, size_t size) {
   return __real_history_load(index, text, size);
 }
 
-int __wrap_history_update(history_index *index, const char *path) {
+int __wrap_history_update(history_index *index, const char *path, size_t max_bytes) {
   next_fault();
-  return __real_history_update(index, path);
+  return __real_history_update(index, path, max_bytes);
 }
 
 history_counts __wrap_history_count(const history_index *index, int32_t first, int32_t last) {

@@ -50,7 +50,7 @@ static Index *open_index(const char *name) {
 static void *use_index(void *index) {
   for (int round = 0; round < ROUNDS; round++) {
     index_Index_rebuild(index, (Bytes){(const uint8_t *)lines, sizeof lines - 1});
-    assert(has_counts(index) && index_Index_update(index, updated).is_ok);
+    assert(has_counts(index) && index_Index_update(index, sizeof lines, updated).is_ok);
     assert(index_Index_last_damaged_line(index, check_damaged_line).is_ok);
   }
   return NULL;
@@ -58,7 +58,7 @@ static void *use_index(void *index) {
 
 int main(void) {
   Index *missing = open_index("missing.history");
-  assert(!index_Index_update(missing, updated).is_ok && !has_counts(missing));
+  assert(!index_Index_update(missing, sizeof lines, updated).is_ok && !has_counts(missing));
   index_free_Index(missing);
 
   FILE *file = fopen("shared.history", "w");

@@ -50,7 +50,7 @@ static void expect_same(const history_index *kept, const history_index *fresh) {
 static void expect_crash_on_torn_line(history_index *index) {
   size--;
   save();
-  if (fork() == 0) _exit(history_update(index, "drive.history"));
+  if (fork() == 0) _exit(history_update(index, "drive.history", sizeof text));
   int status;
   assert(wait(&status) > 0 && WIFSIGNALED(status) && WTERMSIG(status) == SIGABRT);
 }
@@ -103,7 +103,7 @@ static int lowest_free_descriptor(void) {
 static void expect_error(history_index *index, const char *path, int error) {
   load_extremes(index);
   int descriptor = lowest_free_descriptor();
-  assert(history_update(index, path) == error && totals(index).readings == 0);
+  assert(history_update(index, path, sizeof text) == error && totals(index).readings == 0);
   assert(lowest_free_descriptor() == descriptor);
 }
 
@@ -119,6 +119,9 @@ static void expect_errors_to_leave_nothing(history_index *index) {
   is_out_of_memory = true;
   expect_error(index, "drive.history", ENOMEM);
   is_out_of_memory = false;
+
+  assert(truncate("drive.history", sizeof text + 1) == 0);
+  expect_error(index, "drive.history", EFBIG);
 }
 
 int main(void) {
@@ -126,7 +129,8 @@ int main(void) {
   for (int round = 0; round < ROUNDS; round++) {
     change_text();
     save();
-    assert(history_update(kept, "drive.history") == 0 && history_load(fresh, text, size) == 0);
+    assert(history_update(kept, "drive.history", size) == 0);
+    assert(history_load(fresh, text, size) == 0);
     expect_same(kept, fresh);
   }
   assert(history_count(kept, JANUARY_1, JANUARY_1 + DAYS).readings > 0);
