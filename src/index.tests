@@ -30,6 +30,11 @@ test "other fields, tabs, blank lines and CR LF are accepted" {
   expect index_of(history).last_damaged_line() is none
 }
 
+test "a serial number that resembles a date doesn't damage its line" {
+  history = "2027-01-01 serial=1234-56-7890 reallocated=7 slot=0000-03-00\n"
+  expect totals(history) == Counts { readings: 1, growth: 0, latest: 7 }
+}
+
 test "a damaged line is skipped, and its number is kept" {
   line = each(
     "2027-01-02",
