@@ -64,6 +64,41 @@ test "wherever a line is torn, it isn't joined with the next into a reading" {
   expect totals("{torn}2027-01-02 temperature=31 reallocated=124\n").readings == 0
 }
 
+table Piece       | written: Str {
+  date            | "2019-03-04"
+  impossible_date | "1234-56-78"
+  digit           | "1"
+  dash            | "-"
+  letter          | "T"
+}
+
+fn field_of(pieces: [Piece]) -> Text { "id={pieces.map(piece => piece.written).join("")}" }
+
+test "a field is ignored wherever it is, if no line could begin in it" (pieces: List<Piece>) {
+  field = field_of(pieces) + each("T", "-", "890")
+  history = "2027-01-01 {field} reallocated=7 {field}\n"
+  expect totals(history) == Counts { readings: 1, growth: 0, latest: 7 }
+}
+
+test "a field after the count is ignored unless it ends with a date" (pieces: List<Piece>) {
+  field = field_of(pieces)
+  is_ignored = totals("2027-01-01 reallocated=7 {field}\n").readings == 1
+  expect is_ignored == (Date.parse(field.last_bytes(10)) is none)
+}
+
+test "whatever its fields, a torn line isn't joined into a reading" (pieces: List<Piece>) {
+  field = field_of(pieces.first_items(3))
+  line = "2027-01-01 {field} reallocated=123 {field}"
+  var history = ""
+  for size in 1..=line.size {
+    for next in ["2027-01-02 reallocated=4", "0000-00-00 reallocated=4", "2027-01-02\tstatus=off"] {
+      history.add("{line[..size]}{next}\n")
+    }
+  }
+
+  expect totals(history).readings == 0
+}
+
 test "the library numbers the days as the calendar does" (day: DayNumber) {
   index = index_of("{Date.from_day_number(day)} reallocated=1\n")
   expect index.count([Span { first: day, last: day }])[0].readings == 1
