@@ -18,6 +18,7 @@
 ## Other rules
 - Lines may come in any order. If a day has several readings, the last in the file counts.
 - A line is damaged, and skipped, if its date doesn't exist, if it has a zero byte, or unless it has exactly one count from 0 to 4,294,967,295. Blank lines are ignored. A drive that isn't judged is listed with its last damaged line.
+- A field that comes before the count damages its line even by ending with an impossible date, such as 0000-00-00, since the count could then be another line's.
 - A torn line that someone has finished with a newline can't be told from a real reading.
 - A history file may be a link, but not one that leads out of the folder.
 - If a morning's report can't be made, the watcher says why and tries again each minute. It exits with 2 if it can't list the folder at its start, or can't write its output.

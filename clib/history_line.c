@@ -44,20 +44,23 @@ static bool to_day_number(date d, int32_t *number) {
   return true;
 }
 
-static bool contains_date(const char *text, size_t size) {
-  date ignored;
-  for (size_t at = 0; at + DATE_SIZE <= size; at++)
-    if (parse_date(text + at, &ignored)) return true;
-  return false;
+/* If a line was torn and the next was appended to it, some field ends with the second line's date.
+ * Before the count, even an impossible date is enough, since the count could be that line's. */
+static bool may_join_lines(const char *field, size_t size, bool is_after_count) {
+  date d;
+  int32_t day;
+  if (size < DATE_SIZE || !parse_date(field + size - DATE_SIZE, &d)) return false;
+  return !is_after_count || to_day_number(d, &day);
 }
 
-/* Succeeds if exactly one of the fields is a count, and it's valid. */
+/* Succeeds if the fields are all from one line, exactly one is a count, and that's valid. */
 static bool parse_fields(const char *fields, size_t size, uint32_t *count) {
   bool has_count = false;
   for (size_t at = 0; at < size; at++) {
     const char *field = fields + at;
     while (at < size && !is_space(fields[at])) at++;
     size_t length = (size_t)(fields + at - field);
+    if (may_join_lines(field, length, has_count)) return false;
     if (length < COUNT_KEY_SIZE || memcmp(field, COUNT_KEY, COUNT_KEY_SIZE) != 0) continue;
     if (has_count || !parse_number(field + COUNT_KEY_SIZE, length - COUNT_KEY_SIZE, count))
       return false;
@@ -74,10 +77,9 @@ history_line_kind history_parse_line(const char *line, size_t size, history_read
   if (size <= DATE_SIZE || !is_space(line[DATE_SIZE])) return HISTORY_DAMAGED;
   if (!parse_date(line, &d) || !to_day_number(d, &reading->day)) return HISTORY_DAMAGED;
 
-  /* A second date means that a line was torn and the next was appended to it. The count could then
-   * be either day's. Zero bytes are what a power cut leaves in place of lost writes. */
+  /* Zero bytes are what a power cut leaves in place of lost writes. */
   const char *fields = line + DATE_SIZE;
   size -= DATE_SIZE;
-  if (contains_date(fields, size) || memchr(fields, '\0', size)) return HISTORY_DAMAGED;
+  if (memchr(fields, '\0', size)) return HISTORY_DAMAGED;
   return parse_fields(fields, size, &reading->count) ? HISTORY_READING : HISTORY_DAMAGED;
 }

@@ -6,17 +6,24 @@ import re
 DATE = rb"\d{4}-\d\d-\d\d"
 
 
+def parse_date(text):
+    try:
+        return datetime.date.fromisoformat(text.decode())
+    except ValueError:
+        return None
+
+
 def parse_line(line):
     """Returns the line's date and count, or None if it's damaged."""
     counts = re.findall(rb"(?<=[ \t\r])reallocated=([^ \t\r]*)", line)
-    if not re.match(DATE + rb"[ \t\r]", line) or re.search(DATE, line[10:]) or b"\0" in line:
+    if not re.match(DATE + rb"[ \t\r]", line) or not parse_date(line[:10]) or b"\0" in line:
         return None
     if len(counts) != 1 or not counts[0].isdigit() or int(counts[0]) >= 2**32:
         return None
-    try:
-        return datetime.date.fromisoformat(line[:10].decode()), int(counts[0])
-    except ValueError:
-        return None
+    for date, rest in re.findall(rb"(" + DATE + rb")(?=([ \t\r].*|$))", line[10:]):
+        if parse_date(date) or re.search(rb"[ \t\r]reallocated=", rest):
+            return None
+    return parse_date(line[:10]), int(counts[0])
 
 
 def read_history(path):
