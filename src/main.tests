@@ -1,6 +1,7 @@
 // These tests run the real main and the real library on a simulated machine, where today is
 // 2027-03-01, at 09:00. The library can't see that machine's disk, so the watcher reads the files
 // for it. The scripts in test/ have the library read them itself.
+import tzdata
 import server/scenarios {
   CommandResult, HostProcess, main_host, move_clock, remove_file, run_command, start_command, wait,
   write_file,
@@ -158,5 +159,19 @@ test "a clock that's set forward or back gives one report, for the new date" wit
     move_clock(24h * days)
     wait(5m)
     expect report_count(watcher) == 2 and watcher.stdout().contains("through {last_day}")
+  })
+}
+
+fn set_time_zone(name: Str) {
+  write_file("/etc/localtime", tzdata.tzif(name) else panic("the test's zone exists"))
+}
+
+test "a watcher follows a change of the machine's time zone" with scenarios {
+  with_files([("rack/sda.history", "")], () => {
+    watcher = start_command("watch rack")
+    wait(1m)
+    set_time_zone("America/Los_Angeles")
+    wait(22h + 5m)  // It's 07:06 by the old zone, and 23:06 on the day before by the new one.
+    expect watcher.stdout().ends_with("{run_command("report rack").stdout}\n")
   })
 }
