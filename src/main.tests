@@ -175,3 +175,23 @@ test "a watcher follows a change of the machine's time zone" with scenarios {
     expect watcher.stdout().ends_with("{run_command("report rack").stdout}\n")
   })
 }
+
+test "from any zone to any other, the next report is a fresh run's, at 07:00 there" with scenarios {
+  zones = ["Pacific/Pago_Pago", "Asia/Kathmandu", "Pacific/Kiritimati"]
+  first = each(zones)
+  second = each(zones)
+  with_files([("rack/sda.history", "")], () => {
+    set_time_zone(first)
+    watcher = start_command("watch rack")
+    wait(1m)
+    set_time_zone(second)
+    wait(5m)
+
+    there = tzdata.load(second) else panic("the test's zone exists")
+    morning = Mornings { local: there, at: WatchOptions {}.at }.around(Clock.now()).1
+    wait(morning - Clock.now() - 1m)
+    earlier = watcher.stdout()
+    wait(2m)
+    expect watcher.stdout() == "{earlier}{run_command("report rack").stdout}\n"
+  })
+}
