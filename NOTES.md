@@ -22,4 +22,4 @@
 - A torn line that someone has finished with a newline can't be told from a real reading.
 - A history file may be a link, but not one that leads out of the folder.
 - If a morning's report can't be made, the watcher says why and tries again each minute. It exits with 2 if it can't list the folder at its start, or can't write its output.
-- If the clock is set to another day, or the machine sleeps through a morning, the watcher prints one report for the day that it now is.
+- If the clock is set to another day, the time zone is changed, or the machine sleeps through a morning, the watcher prints one report for the day that it now is. If the zone can no longer be read, it says so and keeps to the last one.

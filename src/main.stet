@@ -59,7 +59,7 @@ claim never uses Indexes.rebuild except [rack.rebuild]
 claim before Indexes.update(_, max_bytes) { max_bytes == 256 << 20 }
 claim before io.read(_, max_bytes) inside rack.Rack.report { max_bytes == 256 << 20 }
 
-// How often the watcher retries a report, and looks at the clock in case it has been set.
+// How often the watcher retries a report, and sees whether the clock or its zone has been set.
 const check_interval = 1m
 
 // Returns the exit code, which is 1 if a history file couldn't be read.
@@ -92,7 +92,7 @@ fn watch(folder: Path, window_days: trend.WindowDays, at: TimeOfDay) {
   // However often the library crashes, the watcher doesn't give up.
   claim never (fails rack.KeepsCrashing(_))
 
-  schedule = Mornings { local: zone.local(system.time_zone()), at }
+  var schedule = Mornings { local: zone.local(system.time_zone()), at }
   var drives = Rack.new(folder), reported: Moment? = none
   loop {
     now = Clock.now()
@@ -113,6 +113,11 @@ fn watch(folder: Path, window_days: trend.WindowDays, at: TimeOfDay) {
     }
 
     if tasks.sleep((next_morning - Clock.now()).clamp(0s, check_interval)) is not :woke { return }
+
+    schedule.local = zone.local(system.time_zone()) catch e {
+      Log.line("sector-trend: {e}; keeping to the last time zone")
+      continue
+    }
   }
 }
 

@@ -195,3 +195,13 @@ test "from any zone to any other, the next report is a fresh run's, at 07:00 the
     expect watcher.stdout() == "{earlier}{run_command("report rack").stdout}\n"
   })
 }
+
+test "a time zone that can no longer be read doesn't stop the watcher" with scenarios {
+  with_files([("rack/sda.history", "")], () => {
+    watcher = start_command("watch rack --at 09:30")
+    wait(1m)
+    write_file("/etc/localtime", "damaged")
+    wait(1h)
+    expect report_count(watcher) == 2 and watcher.stderr().contains("keeping to the last time zone")
+  })
+}
