@@ -37,7 +37,9 @@ fn warnings(period: Period, drives: [Surveyed]) -> List<Surveyed> {
 pub fn Report.text(self) -> Text {
   // Neither table is left out, unless it has no drives.
   claim if not warnings(@period, @surveyed).is_empty() {
-    result.contains(warning_table(@period, warnings(@period, @surveyed)))
+    result.contains(
+      unicode.format_table(warning_rows(@period, warnings(@period, @surveyed)), warning_columns)
+    )
   }
 
   claim if not @unjudged_rows().is_empty() {
@@ -50,7 +52,7 @@ pub fn Report.text(self) -> Text {
   text.add("{flagged.size.with_commas()} of {total.with_noun("drive", "drives")} flagged\n")
   if not flagged.is_empty() {
     text.add("\nGrowth in the {@period.window_days.with_noun("day", "days")} up to each date:\n")
-    text.add(warning_table(@period, flagged))
+    text.add(unicode.format_table(warning_rows(@period, flagged), warning_columns))
   }
 
   unjudged = @unjudged_rows()
@@ -61,10 +63,7 @@ pub fn Report.text(self) -> Text {
   text
 }
 
-fn warning_table(period: Period, flagged: [Surveyed]) -> Text {
-  alignments: [unicode.Align; 7] = [:right, :left, :right, :right, :right, :right, :right]
-  unicode.format_table(warning_rows(period, flagged), alignments)
-}
+const warning_columns: [unicode.Align; 7] = [:right, :left, :right, :right, :right, :right, :right]
 
 // Returns a heading, and then a row for each drive.
 fn warning_rows(period: Period, flagged: [Surveyed]) -> List<List<Text>> {
