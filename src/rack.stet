@@ -107,13 +107,16 @@ fn Rack.survey_drive(edit self, grant: grants.Readable, name: Str, period: Perio
   // No crash or error of the library makes a drive count as unreadable.
   claim if fails io.Error(_) { io.read failed _ }
 
+  // A rebuild doesn't judge this drive by another's readings.
+  claim before io.read(path, _) { path == history_file(old @folder, name) }
+
   // The library can't read some files that this program can, such as links, or any file once the
   // folder has been replaced. So only our own read, below, decides that a file is unreadable.
   updated = @survey_after(grant, name, period, update) catch glue.LibraryError(_) { none }
 
   if updated is some(survey) { return survey }
 
-  file: Path = "{@folder}/{name}{extension}"
+  file = history_file(@folder, name)
   for _ in 0..max_rebuilds {
     rebuilt = @survey_after(grant, name, period, index => rebuild(index, file))
     if rebuilt is some(survey) { return survey }
@@ -121,6 +124,8 @@ fn Rack.survey_drive(edit self, grant: grants.Readable, name: Str, period: Perio
 
   fail KeepsCrashing { name }
 }
+
+fn history_file(folder: Path, name: Str) -> Path { "{folder}/{name}{extension}" }
 
 fn update(index: Index) { index.update(max_history_bytes) }
 
