@@ -14,12 +14,17 @@
 1. A drive is flagged when, and only when, its growth rose in each of three consecutive windows of equal length.
 2. A window with a missing reading never counts as growth, and a torn line is never taken for a reading.
 3. Growth is never negative. A count that drops starts a new baseline.
-4. A crash of the library never changes a report, and doesn't stop the watcher.
+4. A crash of the library never changes a report, including its growing drives and its reasons for not judging one, and doesn't stop the watcher.
 5. However long the watcher has run, its report is the one that a fresh run over the same files would print.
 6. A span's counts never shrink as the span widens.
-7. No warning is left off the list, the fastest growth comes first, and a drive that couldn't be judged is named.
+7. No warning is left off the list, the fastest growth comes first, and a drive that couldn't be judged is named, even if it's also growing.
+8. Every drive whose total reaches the number that `--growing` sets is in exactly one of the two ranked tables, and no drive is listed as growing on less.
+9. A window with a missing reading adds nothing to a total or a rank.
 
 ## Other rules
+- A window is complete if it has a reading on each of its days and on the day before them. A drive's total is the growth in its complete windows, and it's growing if it isn't flagged and that total is at least 10, or the number that `--growing` sets.
+- Growing drives have a table of their own, with the largest total first and ties by name, in which an incomplete window shows `?`. The first line counts them, if there are any.
+- The row of a drive that lacks a reading gives its last gap, its earliest and latest counts if they differ, its last damaged line, and whether its last line is torn.
 - Lines may come in any order. If a day has several readings, the last in the file counts.
 - A line is damaged, and skipped, if its date doesn't exist, if it has a zero byte, or unless it has exactly one count from 0 to 4,294,967,295. Blank lines are ignored. A drive that isn't judged is listed with its last damaged line.
 - A field that comes before the count damages its line even by ending with an impossible date, such as 0000-00-00, since the count could then be another line's.
