@@ -1,15 +1,5 @@
 # Notes
 
-## Open questions
-- **Does "rose in each of three consecutive windows" take three rises, or two?** It's read as three: each of the last three windows grew by more than the window before it, so four windows are compared. Growth of 0, 1, 2, 4 is flagged, and 5, 1, 2, 4 isn't yet. Comparing only three windows would flag both.
-- **Where do the windows end?** On the day before the report, for every drive, since today's reading may not have been taken yet. So "a fresh run" is one on the same day, or one that's given the same last day.
-- **What should happen if the library keeps crashing on one drive, even on its whole lines?** A report without that drive would be a report that a crash had changed, so none is printed, and the error names the drive. That holds back the other drives' warnings too. It can happen if memory is too short for a large history, or if the program's files are replaced under a running watcher. The alternative is to print the others, and list that drive as not judged.
-- **What does a history file look like?** The spec doesn't say, so README.md defines a format. Its limit of 256 MiB is this program's choice too.
-- **Can anything add a newline to a torn line?** It's assumed that nothing does, since the line then can't be told from a real reading. If 1003 is cut to 10, that looks like a reset and then a rise of 993, which can flag a healthy drive. Only a mark or a checksum at the end of each line would show it.
-- **Should a whole reading count if it was appended to a torn line?** It doesn't, since both are on one damaged line. So even if the collector writes that day again at once, the drive isn't judged for the next 29 days, by default, unless someone mends the line.
-- **Is the watcher run by something that restarts it, and notices a missing report?** It's assumed so. It exits if the runtime's helper process is killed, and if the library hangs, it waits with no message. A time limit would catch a hang, but a slow disk could then hold back a report.
-- **Is the library trusted to count correctly?** Yes, beyond the checks in README.md. If it adds the same amount to a window's growth and to the whole period's, that's printed. Catching it would take reading every file in the program too.
-
 ## Rules that must always hold
 1. A drive is flagged when, and only when, its growth rose in each of three consecutive windows of equal length.
 2. A window with a missing reading never counts as growth, and a torn line is never taken for a reading.
