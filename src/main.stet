@@ -1,7 +1,8 @@
-// sector-trend report FOLDER [--window DAYS] [--through DATE]
-// sector-trend watch FOLDER [--window DAYS] [--at TIME]
+// sector-trend report FOLDER [--window DAYS] [--growing SECTORS] [--through DATE]
+// sector-trend watch FOLDER [--window DAYS] [--growing SECTORS] [--at TIME]
 //
-// Warns of drives whose count of reallocated sectors is growing faster and faster.
+// Warns of drives whose count of reallocated sectors is growing faster and faster, and shows
+// the others that are losing sectors.
 import cli
 import grants
 import io
@@ -13,13 +14,14 @@ import ./index { Indexes }
 import ./mornings { Mornings, yesterday }
 import ./rack { Rack }
 import ./report { Report }
-import ./trend { Period }
+import ./trend { Period, Threshold }
 
 // Warns of drives whose reallocated sectors are growing faster and faster. FOLDER has a file named
 // DRIVE.history for each drive.
 data Options {
   command: Command,
   window: trend.WindowDays = 7,  // the length of each window
+  growing: Threshold = 10,       // show a drive that isn't flagged if it lost this many sectors
 }
 
 type Command =
@@ -35,7 +37,10 @@ data WatchOptions {
   at: TimeOfDay = TimeOfDay { hour: 7, minute: 0, second: 0, ms: 0 },
 }
 
-Options is cli.Cli { command as "COMMAND", window as "--window DAYS" }
+Options is cli.Cli {
+  command as "COMMAND", window as "--window DAYS", growing as "--growing SECTORS"
+}
+
 ReportOptions is cli.Cli { through as "--through DATE" }
 WatchOptions is cli.Cli { at as "--at TIME" }
 
@@ -63,11 +68,16 @@ claim before io.read(_, max_bytes) inside rack.Rack.report { max_bytes == 256 <<
 const check_interval = 1m
 
 // Returns the exit code, which is 1 if a history file couldn't be read.
-fn report_once(folder: Path, window_days: trend.WindowDays, through: Date?) -> u8 {
+fn report_once(
+  folder: Path,
+  window_days: trend.WindowDays,
+  threshold: Threshold,
+  through: Date?,
+) -> u8 {
   // It prints the report that was made, and nothing else.
   claim if succeeds {
     any Rack.report(_, _, period) returned made {
-      io.printed() == made.text().bytes
+      io.printed() == made.text(threshold).bytes
         and period.window_days == window_days
         and (if through is some(date) { period.last_day == date.day_number() })
         and (result == 0) == made.unreadable.is_empty()
@@ -78,15 +88,15 @@ fn report_once(folder: Path, window_days: trend.WindowDays, through: Date?) -> u
   period = Period.ending(last_day, window_days)
   var drives = Rack.new(folder)
   made = drives.report(grants.readable(folder), period)
-  io.write_stdout(made.text())
+  io.write_stdout(made.text(threshold))
   if made.unreadable.is_empty() { 0 } else { 1 }
 }
 
-fn watch(folder: Path, window_days: trend.WindowDays, at: TimeOfDay) {
+fn watch(folder: Path, window_days: trend.WindowDays, threshold: Threshold, at: TimeOfDay) {
   claim before io.write_stdout(printed) {
     last Rack.report(_, _, period) returned made
       and period.window_days == window_days
-      and printed == "{made.text()}\n".bytes
+      and printed == "{made.text(threshold)}\n".bytes
   }
 
   // However often the library crashes, the watcher doesn't give up.
@@ -107,7 +117,7 @@ fn watch(folder: Path, window_days: trend.WindowDays, at: TimeOfDay) {
       }
 
       if made is some(report) {
-        io.write_stdout("{report.text()}\n")
+        io.write_stdout("{report.text(threshold)}\n")
         reported = this_morning
       }
     }
@@ -123,9 +133,10 @@ fn watch(folder: Path, window_days: trend.WindowDays, at: TimeOfDay) {
 
 fn run(options: Options) -> u8 {
   match options.command {
-    :report(folder, chosen) => report_once(folder.path(), options.window, chosen.through)
+    :report(folder, chosen) =>
+      report_once(folder.path(), options.window, options.growing, chosen.through)
     :watch(folder, chosen) => {
-      watch(folder.path(), options.window, chosen.at)
+      watch(folder.path(), options.window, options.growing, chosen.at)
       0
     }
   }

@@ -27,12 +27,17 @@ test "a report ranks the accelerating drives, and names those that it can't judg
     ("rack/notes.txt", fast),
   ]
   expected = """
-    Reallocated sectors through 2027-02-28: 2 of 4 drives flagged
+    Reallocated sectors through 2027-02-28: 2 of 4 drives flagged, 2 growing
 
     Growth in the 1 day up to each date:
     Rank  Drive  2027-02-25  2027-02-26  2027-02-27  2027-02-28  Count
        1  fast           +1          +2          +6         +41     50
        2  slow           +0          +1          +2          +3     16
+
+    Growing but not flagged, in the 1 day up to each date:
+    Rank  Drive   2027-02-25  2027-02-26  2027-02-27  2027-02-28  Total  Count
+       1  steady         +90         +90         +90         +90   +360    360
+       2  gappy           +1           ?           ?         +41    +42     50
 
     Not judged:
     gappy  4 of 5 readings
@@ -95,6 +100,12 @@ test "a wrong command line or a missing folder gives no report" with scenarios {
     ("report rack --window 0", "must be at least 1"),
     ("report rack --window 9223372036854775807", "before the year 0"),
     ("report rack --through 2027-02-30", "--through"),
+    ("watch rack --growing 0", "growing"),
+    ("report rack --growing 0", "growing"),
+    ("report rack --growing -1", "growing"),
+    ("report rack --growing 1.5", "growing"),
+    ("report rack --growing ten", "growing"),
+    ("report rack --growing", "growing"),
   )
   with_files([("rack/sda.history", "")], () => {
     ended = run_command(arguments)
@@ -113,6 +124,20 @@ test "the watcher reports at its start, and then once each morning" with scenari
     expect report_count(watcher) == 2
     wait(23h)
     expect report_count(watcher) == 2
+  })
+}
+
+test "both commands show a drive that lost 10 sectors, or as many as --growing says"
+    with scenarios {
+  (lost, option, is_shown) =
+    each((10, "", true), (9, "", false), (9, "--growing 9", true), (10, "--growing 11", false))
+  drive = until_yesterday([0, 0, 0, 0, u32(lost)])
+  with_files([("rack/sda.history", drive)], () => {
+    printed = run_command("report rack --window 1 {option}").stdout
+    expect printed.contains("0 of 1 drive flagged, 1 growing") == is_shown
+    watcher = start_command("watch rack --window 1 {option}")
+    wait(1m)
+    expect watcher.stdout() == "{printed}\n"
   })
 }
 

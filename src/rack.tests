@@ -75,7 +75,7 @@ with Fs, Disk, FileInfo, FileControl = two_drives(), Log = FakeLog.new()
 
 fn report_text(edit rack: Rack) -> Text {
   period = Period.ending(Date.parse("2027-03-01") else panic("the date is valid"), 1)
-  rack.report(grants.readable("testdata/rack"), period).text()
+  rack.report(grants.readable("testdata/rack"), period).text(threshold: 10)
 }
 
 fn report_despite(edit rack: Rack, faults: List<Fault>) -> Text {

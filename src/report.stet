@@ -2,7 +2,7 @@
 import time { Date }
 import unicode
 import ./index { Counts }
-import ./trend { Period, Verdict, window_count }
+import ./trend { Period, Threshold, Verdict, window_count }
 
 // What one drive's index says about a period.
 pub data Survey { windows: [Counts; window_count], whole: Counts, last_damaged_line: Size? }
@@ -12,6 +12,7 @@ pub data Unreadable { name: Text, reason: Text }
 pub data Report { period: Period, surveyed: List<Surveyed> = [], unreadable: List<Unreadable> = [] }
 
 fn Surveyed.verdict(self, period: Period) -> Verdict { trend.verdict(period, @survey.windows) }
+fn Surveyed.total(self, period: Period) -> Int { trend.total(period, @survey.windows) }
 fn Surveyed.latest_growth(self) -> Size { @survey.windows[window_count - 1].growth }
 
 // Returns the flagged drives, with the fastest growth first. Ties go by name.
@@ -34,7 +35,13 @@ fn warnings(period: Period, drives: [Surveyed]) -> List<Surveyed> {
   flagged.sorted_by(drive => (-drive.latest_growth(), drive.name[..]))
 }
 
-pub fn Report.text(self) -> Text {
+// Returns the growing drives, with the largest total first. Ties go by name.
+fn growing_drives(period: Period, drives: [Surveyed], threshold: Threshold) -> List<Surveyed> {
+  growing = drives.filter(drive => trend.is_growing(period, drive.survey.windows, threshold))
+  growing.sorted_by(drive => (-drive.total(period), drive.name[..]))
+}
+
+pub fn Report.text(self, threshold: Threshold) -> Text {
   // Neither table is left out, unless it has no drives.
   claim if not warnings(@period, @surveyed).is_empty() {
     result.contains(
@@ -47,12 +54,22 @@ pub fn Report.text(self) -> Text {
   }
 
   flagged = warnings(@period, @surveyed)
+  growing = growing_drives(@period, @surveyed, threshold)
   total = @surveyed.size + @unreadable.size
   var text = "Reallocated sectors through {Date.from_day_number(@period.last_day)}: "
-  text.add("{flagged.size.with_commas()} of {total.with_noun("drive", "drives")} flagged\n")
+  text.add("{flagged.size.with_commas()} of {total.with_noun("drive", "drives")} flagged")
+  if not growing.is_empty() { text.add(", {growing.size.with_commas()} growing") }
+  text.add("\n")
+
+  days = @period.window_days.with_noun("day", "days")
   if not flagged.is_empty() {
-    text.add("\nGrowth in the {@period.window_days.with_noun("day", "days")} up to each date:\n")
+    text.add("\nGrowth in the {days} up to each date:\n")
     text.add(unicode.format_table(warning_rows(@period, flagged), warning_columns))
+  }
+
+  if not growing.is_empty() {
+    text.add("\nGrowing but not flagged, in the {days} up to each date:\n")
+    text.add(unicode.format_table(growing_rows(@period, growing), growing_columns))
   }
 
   unjudged = @unjudged_rows()
@@ -82,11 +99,7 @@ fn warning_rows(period: Period, flagged: [Surveyed]) -> List<List<Text>> {
       }
   }
 
-  var heading: List<Text> = ["Rank", "Drive"]
-  for window in period.windows() { heading.push("{Date.from_day_number(window.last)}") }
-  heading.push("Count")
-
-  var rows: List<List<Text>> = [heading]
+  var rows: List<List<Text>> = [heading(period, ["Count"])]
   for position, drive in flagged {
     var row: List<Text> = ["{position + 1}", drive.name]
     for window in drive.survey.windows { row.push("+{window.growth}") }
@@ -95,6 +108,42 @@ fn warning_rows(period: Period, flagged: [Surveyed]) -> List<List<Text>> {
   }
 
   rows
+}
+
+const growing_columns: [unicode.Align; 8] = [
+  :right,
+  :left,
+  :right,
+  :right,
+  :right,
+  :right,
+  :right,
+  :right,
+]
+
+// Returns a heading, and then a row for each drive.
+fn growing_rows(period: Period, growing: [Surveyed]) -> List<List<Text>> {
+  var rows: List<List<Text>> = [heading(period, ["Total", "Count"])]
+  for position, drive in growing {
+    var row: List<Text> = ["{position + 1}", drive.name]
+    for window in drive.survey.windows {
+      row.push(if period.is_complete(window) { "+{window.growth}" } else { "?" })
+    }
+
+    row.push("+{drive.total(period)}")
+
+    // A growing drive has a reading in the period, so this is its last by the period's end.
+    row.push("{drive.survey.whole.latest}")
+    rows.push(row)
+  }
+
+  rows
+}
+
+fn heading(period: Period, after_dates: List<Text>) -> List<Text> {
+  var cells: List<Text> = ["Rank", "Drive"]
+  for window in period.windows() { cells.push("{Date.from_day_number(window.last)}") }
+  cells + after_dates
 }
 
 // A drive that has gone quiet mustn't look like a healthy one, so each is named with the reason.

@@ -10,7 +10,7 @@ fn drive(name: Str, growth: [Size; 4]) -> Surveyed {
 }
 
 test "an empty rack gets just the heading" {
-  expect Report { period: weeks() }.text()
+  expect Report { period: weeks() }.text(10)
     == "Reallocated sectors through 2027-01-29: 0 of 0 drives flagged\n"
 }
 
@@ -21,8 +21,8 @@ test "flagged drives are ranked by their latest growth, and ties go by name" {
     drive("sdc", [0, 1, 2, 30]),
     drive("sda", [5, 6, 7, 8]),
   ]
-  expect Report { period: weeks(), surveyed: drives }.text() == """
-    Reallocated sectors through 2027-01-29: 3 of 4 drives flagged
+  expect Report { period: weeks(), surveyed: drives }.text(10) == """
+    Reallocated sectors through 2027-01-29: 3 of 4 drives flagged, 1 growing
 
     Growth in the 7 days up to each date:
     Rank  Drive  2027-01-08  2027-01-15  2027-01-22  2027-01-29  Count
@@ -30,7 +30,31 @@ test "flagged drives are ranked by their latest growth, and ties go by name" {
        2  sda            +5          +6          +7          +8    100
        3  sdd            +0          +1          +2          +8    100
 
+    Growing but not flagged, in the 7 days up to each date:
+    Rank  Drive  2027-01-08  2027-01-15  2027-01-22  2027-01-29  Total  Count
+       1  sdb           +50         +50         +50         +50   +200    100
+
     """
+}
+
+test "growing drives are ranked by the total of their complete windows, and ties go by name" {
+  var gappy = drive("gappy", [5, 9000, 3, 3])
+  gappy.survey.windows[1].readings = 7
+  drives = [
+    drive("sdc", [0, 0, 0, 11]),
+    drive("sdb", [3, 3, 2, 2]),
+    gappy,
+    drive("sda", [12, 0, 0, 0]),
+  ]
+  expect growing_drives(weeks(), drives, 10).map(listed => listed.name)
+    == ["sda", "gappy", "sdc", "sdb"]
+  expect growing_rows(weeks(), [gappy])[1] == ["1", "gappy", "+5", "?", "+3", "+3", "+11", "100"]
+}
+
+test "the first line counts the growing drives with commas, and only if there are any" {
+  report = Report { period: weeks(), surveyed: List.filled(1000, drive("sda", [9, 0, 0, 0])) }
+  expect report.text(9).lines()[0].ends_with(": 0 of 1,000 drives flagged, 1,000 growing")
+  expect report.text(10) == "Reallocated sectors through 2027-01-29: 0 of 1,000 drives flagged\n"
 }
 
 test "a drive that can't be judged is named, with the reason" {
@@ -39,7 +63,7 @@ test "a drive that can't be judged is named, with the reason" {
   gappy.survey.whole.readings = 27
   gappy.survey.last_damaged_line = 17
   unreadable = Unreadable { name: "odd\nname", reason: "permission denied" }
-  expect Report { period: weeks(), surveyed: [gappy], unreadable: [unreadable] }.text() == """
+  expect Report { period: weeks(), surveyed: [gappy], unreadable: [unreadable] }.text(10) == """
     Reallocated sectors through 2027-01-29: 0 of 2 drives flagged
 
     Not judged:

@@ -1,4 +1,4 @@
-// Decides whether a drive's growth is accelerating.
+// Decides whether a drive's growth is accelerating, or is large enough to show anyway.
 import time { Date, DayNumber }
 import ./index { Counts, Span }
 
@@ -49,6 +49,9 @@ pub fn Period.whole(self) -> Span {
   Span { first: @last_day - window_count * @window_days, last: @last_day }
 }
 
+// Whether one of the windows has a reading on each of its days, and on the day before them.
+pub fn Period.is_complete(self, window: Counts) -> Bool { window.readings == @window_days + 1 }
+
 pub type Verdict = accelerating | not_accelerating | missing_readings
 
 // `windows` has the counts for each of `period.windows()`.
@@ -64,9 +67,21 @@ pub fn verdict(period: Period, windows: [Counts; window_count]) -> Verdict {
     windows[3].growth > 0 and windows.count(window => window.growth > 0) >= 3
   }
 
-  if windows.any(window => window.readings != period.window_days + 1) { return :missing_readings }
+  if windows.any(window => not period.is_complete(window)) { return :missing_readings }
   rose = every i in 1..window_count { windows[i].growth > windows[i - 1].growth }
   if rose { :accelerating } else { :not_accelerating }
+}
+
+// Returns the growth in the complete windows.
+pub fn total(period: Period, windows: [Counts; window_count]) -> Int {
+  windows.sum(window => if period.is_complete(window) { window.growth } else { 0 })
+}
+
+// The total from which a drive that isn't flagged counts as growing.
+pub type Threshold = Int where it >= 1, "must be at least 1"
+
+pub fn is_growing(period: Period, windows: [Counts; window_count], threshold: Threshold) -> Bool {
+  verdict(period, windows) != :accelerating and total(period, windows) >= threshold
 }
 
 spec fn days_in(span: Span) -> Int { span.last - span.first + 1 }

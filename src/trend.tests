@@ -36,3 +36,16 @@ test "one missing reading in any window leaves the drive unjudged" {
   windows[each(0..4)].readings = 7
   expect verdict(weeks(), windows) == :missing_readings
 }
+
+test "a drive is growing from the threshold up, unless it's flagged" {
+  expect is_growing(weeks(), complete_weeks([4, 3, 2, 1]), 10)
+  expect not is_growing(weeks(), complete_weeks([4, 3, 2, 1]), 11)
+  expect not is_growing(weeks(), complete_weeks([1, 2, 3, 4]), 10)
+}
+
+test "a window that lacks a reading adds nothing to the total" {
+  var windows = complete_weeks([1, 10, 100, 1000])
+  lacking = each(0..4)
+  windows[lacking].readings = 7
+  expect total(weeks(), windows) == 1111 - 10.pow(lacking)
+}

@@ -31,8 +31,10 @@ def check_large_rack():
         pathlib.Path(f"rack/sd{number:03}.history").write_text(text)
 
     lines, crashes = report("rack", "--through", str(LAST_DAY))
-    assert lines[0].endswith(": 143 of 1,000 drives flagged"), lines[0]
-    assert [line.split()[1] for line in lines[3:]] == [f"sd{n:03}" for n in range(0, 1000, 7)]
+    assert lines[0].endswith(": 143 of 1,000 drives flagged, 857 growing"), lines[0]
+    flagged, growing = lines[3 : 3 + 143], lines[3 + 143 + 2 :]
+    assert [line.split()[1] for line in flagged] == [f"sd{n:03}" for n in range(0, 1000, 7)]
+    assert [line.split()[1] for line in growing] == [f"sd{n:03}" for n in range(1000) if n % 7]
     assert crashes == 100, crashes
 
 

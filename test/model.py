@@ -37,31 +37,43 @@ def read_history(path):
     return counts, damaged
 
 
-def report(folder, last_day, window):
+def window_growth(counts, days):
+    """`days` has the day before the window, and then its own. Returns None if it's incomplete."""
+    if any(day not in counts for day in days):
+        return None
+    return sum(max(counts[after] - counts[before], 0) for before, after in zip(days, days[1:]))
+
+
+def report(folder, last_day, window, threshold=10):
     """Returns the report in the form that `squeeze` gives."""
     days = [last_day - datetime.timedelta(ago) for ago in range(4 * window, -1, -1)]
     paths = sorted(pathlib.Path(folder).glob("*.history"), key=lambda path: path.stem)
-    flagged, unjudged = [], []
+    flagged, growing, unjudged = [], [], []
     for path in paths:
         counts, damaged = read_history(path)
         found = [counts[day] for day in days if day in counts]
         if len(found) < len(days):
             note = f"; line {damaged} is damaged" if damaged else ""
             unjudged.append(f"{path.stem} {len(found)} of {len(days)} readings{note}")
-            continue
-        rises = [max(after - before, 0) for before, after in zip(found, found[1:])]
-        growth = [sum(rises[at : at + window]) for at in range(0, len(rises), window)]
-        if growth[0] < growth[1] < growth[2] < growth[3]:
-            flagged.append((path.stem, growth, found[-1]))
+        growth = [window_growth(counts, days[at : at + window + 1]) for at in range(0, 4 * window, window)]
+        total = sum(grown for grown in growth if grown is not None)
+        cells = " ".join("?" if grown is None else f"+{grown}" for grown in growth)
+        count = counts.get(max((day for day in counts if day <= last_day), default=None))
+        if None not in growth and growth[0] < growth[1] < growth[2] < growth[3]:
+            flagged.append((-growth[3], path.stem, f"{cells} {count}"))
+        elif total >= threshold:
+            growing.append((-total, path.stem, f"{cells} +{total} {count}"))
 
     drives = "drive" if len(paths) == 1 else "drives"
     lines = [f"Reallocated sectors through {last_day}: {len(flagged):,} of {len(paths):,} {drives} flagged"]
-    if flagged:
-        lines.append(f"Growth in the {window:,} {'day' if window == 1 else 'days'} up to each date:")
-        lines.append(f"Rank Drive {' '.join(map(str, days[window::window]))} Count")
-    flagged.sort(key=lambda drive: (-drive[1][3], drive[0]))
-    for rank, (name, growth, count) in enumerate(flagged, 1):
-        lines.append(f"{rank} {name} {' '.join(f'+{grown}' for grown in growth)} {count}")
+    if growing:
+        lines[0] += f", {len(growing):,} growing"
+    tables = [("Growth", "Count", flagged), ("Growing but not flagged,", "Total Count", growing)]
+    for title, last_columns, rows in tables:
+        if rows:
+            lines.append(f"{title} in the {window:,} {'day' if window == 1 else 'days'} up to each date:")
+            lines.append(f"Rank Drive {' '.join(map(str, days[window::window]))} {last_columns}")
+        lines += [f"{rank} {name} {cells}" for rank, (_, name, cells) in enumerate(sorted(rows), 1)]
     return lines + (["Not judged:"] + unjudged if unjudged else [])
 
 

@@ -86,7 +86,8 @@ def check_next_report(watcher, rack):
         assert line, f"{rack}: expected {expected}, but the output ended after:\n{printed}"
         printed += line
     assert model.squeeze(printed) == expected, f"{rack}: expected {expected}, but got:\n{printed}"
-    assert "Not judged:" in printed and "Rank" in printed, "the rack has too little variety"
+    parts = ["Growth in", "Growing but not flagged", " ? ", "Not judged:"]
+    assert all(part in printed for part in parts), "the rack has too little variety"
 
     arguments = [PROGRAM, "report", rack, "--window", str(WINDOW)]
     fresh = subprocess.run(arguments, capture_output=True, text=True, check=True)
