@@ -179,4 +179,13 @@ history_counts history_count(const history_index *index, int32_t first, int32_t 
   };
 }
 
+bool history_last_gap(const history_index *index, int32_t first, int32_t last, history_gap *gap) {
+  size_t start = entries_before(index, first), end = entries_before(index, (int64_t)last + 1);
+  for (; start < end && index->entries[end - 1].reading.day == last; end--) last--;
+  if (last < first) return false;
+  gap->first = start < end ? index->entries[end - 1].reading.day + 1 : first;
+  gap->last = last;
+  return true;
+}
+
 size_t history_last_damaged_line(const history_index *index) { return index->last_damaged_line; }

@@ -12,6 +12,7 @@
 #ifndef HISTORY_INDEX_H
 #define HISTORY_INDEX_H
 
+#include <stdbool.h>
 #include <stddef.h>
 #include <stdint.h>
 
@@ -22,6 +23,10 @@ typedef struct {
   int64_t growth;   /* the sum of the rises from each of those readings to the next */
   uint32_t latest;  /* the count in the last of them, or 0 if there are none */
 } history_counts;
+
+typedef struct {
+  int32_t first, last;
+} history_gap;
 
 /* Returns an empty index, or NULL if there's no memory. */
 history_index *history_new(void);
@@ -38,6 +43,10 @@ int history_update(history_index *index, const char *path, size_t max_bytes);
 
 /* Counts from the day `first` to the day `last`, including both. Day 0 is 1970-01-01. */
 history_counts history_count(const history_index *index, int32_t first, int32_t last);
+
+/* Finds the latest run of days without a reading, within the days from `first` to `last`. Returns
+ * false if there's none. */
+bool history_last_gap(const history_index *index, int32_t first, int32_t last, history_gap *gap);
 
 /* Returns the number of the last line that was skipped as damaged, from 1, or 0 if none was. */
 size_t history_last_damaged_line(const history_index *index);

@@ -59,6 +59,16 @@ static StetOutcome index_Index_count(Index *self, SpanList spans, StetOutcome ok
   return is_built ? ok(answers) : fail_with_NotBuilt((NotBuilt){0});
 }
 
+static StetOutcome index_Index_last_gap(Index *self, Span span, StetOutcome ok(SpanOrNone result)) {
+  history_gap gap = {0};
+  pthread_mutex_lock(&self->lock);
+  bool is_built = self->is_built;
+  bool is_found = history_last_gap(self->history, (int32_t)span.first, (int32_t)span.last, &gap);
+  pthread_mutex_unlock(&self->lock);
+  if (!is_built) return fail_with_NotBuilt((NotBuilt){0});
+  return ok((SpanOrNone){.is_some = is_found, .value = {.first = gap.first, .last = gap.last}});
+}
+
 static StetOutcome index_Index_last_damaged_line(Index *self, StetOutcome ok(IntOrNone result)) {
   pthread_mutex_lock(&self->lock);
   bool is_built = self->is_built;

@@ -113,5 +113,9 @@ pub port Indexes {
     guarded claim if succeeds { agree_where_they_overlap(spans, result) }
     guarded claim if succeeds { add_up(spans, result) }
 
+  // Returns the latest run of days in the span that have no reading.
+  Index.last_gap(self, span: Span) readonly -> Span? fails NotBuilt
+    guarded claim if succeeds and result is some(gap) { span.covers(gap) }
+
   Index.last_damaged_line(self) readonly -> Size? fails NotBuilt
 }

@@ -106,6 +106,7 @@ test "the library numbers the days as the calendar does" (day: DayNumber) {
 
 test "an index with no history says so, in place of counting nothing" {
   expect open("missing.history").count([all_time]) fails NotBuilt {}
+  expect open("missing.history").last_gap(all_time) fails NotBuilt {}
   expect open("missing.history").last_damaged_line() fails NotBuilt {}
   expect totals("") == Counts { readings: 0, growth: 0, latest: 0 }
 }
@@ -228,4 +229,24 @@ test "every span's counts match a walk through the readings" (readings: List<(Ea
   }
 
   expect index_of(lines.join("")).count(spans) == spans.map(days => plain_counts(readings, days))
+}
+
+fn plain_last_gap(read_days: [EarlyDay], days: Span) -> Span? {
+  var gap: Span? = none
+  for day in days.first..=days.last {
+    if read_days.any(read_day => read_day == day) { continue }
+    first = if gap is some(run) and run.last == day - 1 { run.first } else { day }
+    gap = span(first, day)
+  }
+
+  gap
+}
+
+test "every span's last gap matches a walk through its days" (read_days: List<EarlyDay>) {
+  index = index_of(read_days.map(day => "{Date.from_day_number(day)} reallocated=1\n").join(""))
+  for first in -1..=8 {
+    for last in first..=8 {
+      expect index.last_gap(span(first, last)) == plain_last_gap(read_days, span(first, last))
+    }
+  }
 }

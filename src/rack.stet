@@ -222,6 +222,7 @@ fn read_survey(index: Index, period: Period) -> Survey {
   Survey {
     windows: [counts[0], counts[1], counts[2], counts[3]],
     whole: counts[4],
+    last_gap: index.last_gap(period.whole()),
     last_damaged_line: index.last_damaged_line(),
   }
 }

@@ -6,7 +6,7 @@ import time { Date }
 import ./helpers { history }
 import ./index { Counts, Indexes, Span }
 
-type Call = open | update | rebuild | count | last_damaged_line
+type Call = open | update | rebuild | count | last_gap | last_damaged_line
 
 // Strikes the next call of its kind. A library that `forgets` says that an index isn't built.
 type Fault = crashes(Call) | forgets
@@ -53,6 +53,11 @@ FaultyLibrary is Indexes {
     may_crash(:count)
     if Faults.strikes(:forgets) { fail NotBuilt {} }
     index.count(spans)
+  }
+
+  fn last_gap(self, index: Index, span: Span) -> Span? fails NotBuilt {
+    may_crash(:last_gap)
+    index.last_gap(span)
   }
 
   fn last_damaged_line(self, index: Index) -> Size? fails NotBuilt {
@@ -110,7 +115,7 @@ test "crashes in any of the library's calls don't change a report, or the next o
 
 test "a library that keeps crashing gives no report, until it works again" {
   var rack = Rack.new("testdata/rack")
-  fault = Fault.crashes(each(Call.open, Call.count, Call.last_damaged_line))
+  fault = Fault.crashes(each(Call.open, Call.count, Call.last_gap, Call.last_damaged_line))
   expect report_despite(edit rack, List.filled(4, fault)) fails KeepsCrashing { name: "rising" }
   expect report_text(edit rack) == fresh_report()
 }

@@ -1,11 +1,16 @@
 // Ranks the drives, and words the report.
 import time { Date }
 import unicode
-import ./index { Counts }
+import ./index { Counts, Span }
 import ./trend { Period, Threshold, Verdict, window_count }
 
 // What one drive's index says about a period.
-pub data Survey { windows: [Counts; window_count], whole: Counts, last_damaged_line: Size? }
+pub data Survey {
+  windows: [Counts; window_count],
+  whole: Counts,
+  last_gap: Span?,
+  last_damaged_line: Size?,
+}
 
 pub data Surveyed { name: Text, survey: Survey }
 pub data Unreadable { name: Text, reason: Text }
@@ -155,15 +160,24 @@ fn Report.unjudged_rows(self) -> List<List<Text>> {
         .map(drive => drive.name)
       + @unreadable.map(drive => drive.name)
 
-  whole = @period.whole()
   var rows = List<List<Text>>()
   for drive in @surveyed {
     if drive.verdict(@period) != :missing_readings { continue }
-    var reason = "{drive.survey.whole.readings} of {whole.days()} readings"
-    if drive.survey.last_damaged_line is some(line) { reason.add("; line {line} is damaged") }
-    rows.push([drive.name, reason])
+    rows.push([drive.name, drive.survey.reasons(@period)])
   }
 
   for drive in @unreadable { rows.push([drive.name, "can't be read: {drive.reason}"]) }
   rows
+}
+
+// Says why a drive that lacks a reading isn't judged.
+fn Survey.reasons(self, period: Period) -> Text {
+  var text = "{@whole.readings} of {period.whole().days()} readings"
+  if @whole.readings > 0 and @last_gap is some(gap) {
+    text.add("; last gap {Date.from_day_number(gap.first)}")
+    if gap.last != gap.first { text.add(" to {Date.from_day_number(gap.last)}") }
+  }
+
+  if @last_damaged_line is some(line) { text.add("; line {line} is damaged") }
+  text
 }

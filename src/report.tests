@@ -6,7 +6,7 @@ fn drive(name: Str, growth: [Size; 4]) -> Surveyed {
   var windows = [Counts { readings: 8, growth: 0, latest: 100 }; 4]
   for i, grown in growth { windows[i].growth = grown }
   whole = Counts { readings: 29, growth: growth.sum(), latest: 100 }
-  Surveyed { name, survey: Survey { windows, whole, last_damaged_line: none } }
+  Surveyed { name, survey: Survey { windows, whole, last_gap: none, last_damaged_line: none } }
 }
 
 test "an empty rack gets just the heading" {
@@ -61,13 +61,14 @@ test "a drive that can't be judged is named, with the reason" {
   var gappy = drive("sda", [0, 1, 2, 3])
   gappy.survey.windows[2].readings = 6
   gappy.survey.whole.readings = 27
+  gappy.survey.last_gap = Span { first: weeks().last_day - 10, last: weeks().last_day - 9 }
   gappy.survey.last_damaged_line = 17
   unreadable = Unreadable { name: "odd\nname", reason: "permission denied" }
   expect Report { period: weeks(), surveyed: [gappy], unreadable: [unreadable] }.text(10) == """
     Reallocated sectors through 2027-01-29: 0 of 2 drives flagged
 
     Not judged:
-    sda       27 of 29 readings; line 17 is damaged
+    sda       27 of 29 readings; last gap 2027-01-19 to 2027-01-20; line 17 is damaged
     odd\u{fffd}name  can't be read: permission denied
 
     """

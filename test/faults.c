@@ -14,6 +14,7 @@ void __real_history_free(history_index *index);
 int __real_history_load(history_index *index, const char *text, size_t size);
 int __real_history_update(history_index *index, const char *path, size_t max_bytes);
 history_counts __real_history_count(const history_index *index, int32_t first, int32_t last);
+bool __real_history_last_gap(const history_index *index, int32_t first, int32_t last, history_gap *gap);
 size_t __real_history_last_damaged_line(const history_index *index);
 
 static char next_fault(void) {
@@ -57,6 +58,12 @@ history_counts __wrap_history_count(const history_index *index, int32_t first, i
     case 'n': counts.growth = -1; break;
   }
   return counts;
+}
+
+bool __wrap_history_last_gap(const history_index *index, int32_t first, int32_t last, history_gap *gap) {
+  if (next_fault() != 'o') return __real_history_last_gap(index, first, last, gap);
+  *gap = (history_gap){last, last + 1};
+  return true;
 }
 
 size_t __wrap_history_last_damaged_line(const history_index *index) {

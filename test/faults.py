@@ -18,9 +18,11 @@ GUARD_FIRED = "Ensures at src/index.stet"
 # These are the faults in faults.c.
 WORKS, KILLED, NO_GROWTH, ONE_READING, NEGATIVE_GROWTH = ".kgrn"
 GROWTH_OFF_BY_ONE, READINGS_OFF_BY_ONE, WRONG_LATEST = "+-", "><", "l"
+GAP_OUTSIDE_SPAN = "o"
 
-# The first drive is opened and updated. Then come the counts for four windows, and for the whole.
-FIRST_WINDOW, WHOLE = 2, 6
+# The first drive is opened and updated. Then come the counts for four windows and for the whole,
+# and the last gap.
+FIRST_WINDOW, WHOLE, LAST_GAP = 2, 6, 7
 
 
 def build_faulty_program():
@@ -60,7 +62,7 @@ def check_kill_in_each_call():
     """That includes the calls that open and close an index, and those of a rebuild."""
     _, left = report_despite(WORKS * 1000)
     calls = 1000 - left
-    assert calls >= 3 * 8, calls
+    assert calls >= 3 * 9, calls
     for call in range(calls):
         check_same_report(WORKS * call + KILLED, "killed by signal 9")
 
@@ -97,6 +99,7 @@ def check_wrong_counts():
         for lie in GROWTH_OFF_BY_ONE + READINGS_OFF_BY_ONE:
             check_same_report(WORKS * call + lie, GUARD_FIRED)
     check_same_report(WORKS * FIRST_WINDOW + NEGATIVE_GROWTH, "crashed on a")
+    check_same_report(WORKS * LAST_GAP + GAP_OUTSIDE_SPAN, GUARD_FIRED)
 
 
 FAULTY_PROGRAM = build_faulty_program()

@@ -26,6 +26,11 @@ static StetOutcome check_counts(CountsList counts) {
   return (StetOutcome){.is_ok = true};
 }
 
+static StetOutcome check_gap(SpanOrNone gap) {
+  assert(gap.is_some && gap.value.first == JANUARY_1 + 2 && gap.value.last == JANUARY_1 + 3);
+  return (StetOutcome){.is_ok = true};
+}
+
 static StetOutcome check_damaged_line(IntOrNone line) {
   assert(line.is_some && line.value == 2);
   return (StetOutcome){.is_ok = true};
@@ -51,6 +56,7 @@ static void *use_index(void *index) {
   for (int round = 0; round < ROUNDS; round++) {
     index_Index_rebuild(index, (Bytes){(const uint8_t *)lines, sizeof lines - 1});
     assert(has_counts(index) && index_Index_update(index, sizeof lines, updated).is_ok);
+    assert(index_Index_last_gap(index, (Span){JANUARY_1, JANUARY_1 + 3}, check_gap).is_ok);
     assert(index_Index_last_damaged_line(index, check_damaged_line).is_ok);
   }
   return NULL;

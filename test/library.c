@@ -42,6 +42,10 @@ static void expect_same(const history_index *kept, const history_index *fresh) {
     for (int last = first; last < JANUARY_1 + DAYS; last++) {
       history_counts a = history_count(kept, first, last), b = history_count(fresh, first, last);
       assert(a.readings == b.readings && a.growth == b.growth && a.latest == b.latest);
+      history_gap c = {0}, d = {0};
+      assert(history_last_gap(kept, first, last, &c) == (a.readings <= last - first));
+      assert(history_last_gap(fresh, first, last, &d) == (b.readings <= last - first));
+      assert(c.first == d.first && c.last == d.last);
     }
   }
 }
@@ -86,6 +90,10 @@ static void load_extremes(history_index *index) {
   assert(history_load(index, lines, sizeof lines - 1) == 0);
   assert(totals(index).readings == 2 && totals(index).growth == UINT32_MAX);
   assert(history_count(index, INT32_MAX, INT32_MIN).readings == 0);
+  history_gap gap;
+  assert(history_last_gap(index, INT32_MIN, INT32_MAX, &gap) && gap.last == INT32_MAX);
+  assert(history_last_gap(index, INT32_MIN, INT32_MIN, &gap) && gap.first == INT32_MIN);
+  assert(!history_last_gap(index, INT32_MAX, INT32_MIN, &gap));
 }
 
 static bool is_out_of_memory;

@@ -1,5 +1,6 @@
 """Works out a report from the spec's words and README.md's, without an index, for the scripts."""
 import datetime
+import itertools
 import pathlib
 import re
 
@@ -44,6 +45,17 @@ def window_growth(counts, days):
     return sum(max(counts[after] - counts[before], 0) for before, after in zip(days, days[1:]))
 
 
+def reasons(counts, damaged, days):
+    found = [counts[day] for day in days if day in counts]
+    parts = [f"{len(found)} of {len(days)} readings"]
+    if found:
+        gap = [list(run) for is_read, run in itertools.groupby(days, counts.__contains__) if not is_read][-1]
+        parts.append(f"last gap {gap[0]}" + (f" to {gap[-1]}" if len(gap) > 1 else ""))
+    if damaged:
+        parts.append(f"line {damaged} is damaged")
+    return "; ".join(parts)
+
+
 def report(folder, last_day, window, threshold=10):
     """Returns the report in the form that `squeeze` gives."""
     days = [last_day - datetime.timedelta(ago) for ago in range(4 * window, -1, -1)]
@@ -51,10 +63,8 @@ def report(folder, last_day, window, threshold=10):
     flagged, growing, unjudged = [], [], []
     for path in paths:
         counts, damaged = read_history(path)
-        found = [counts[day] for day in days if day in counts]
-        if len(found) < len(days):
-            note = f"; line {damaged} is damaged" if damaged else ""
-            unjudged.append(f"{path.stem} {len(found)} of {len(days)} readings{note}")
+        if any(day not in counts for day in days):
+            unjudged.append(f"{path.stem} {reasons(counts, damaged, days)}")
         growth = [window_growth(counts, days[at : at + window + 1]) for at in range(0, 4 * window, window)]
         total = sum(grown for grown in growth if grown is not None)
         cells = " ".join("?" if grown is None else f"+{grown}" for grown in growth)
