@@ -175,6 +175,7 @@ history_counts history_count(const history_index *index, int32_t first, int32_t 
   return (history_counts){
       .readings = (int64_t)(end - start),
       .growth = newest->total_growth - oldest->total_growth,
+      .earliest = oldest->reading.count,
       .latest = newest->reading.count,
   };
 }

@@ -19,9 +19,10 @@
 typedef struct history_index history_index;
 
 typedef struct {
-  int64_t readings; /* how many days of the span have a reading */
-  int64_t growth;   /* the sum of the rises from each of those readings to the next */
-  uint32_t latest;  /* the count in the last of them, or 0 if there are none */
+  int64_t readings;  /* how many days of the span have a reading */
+  int64_t growth;    /* the sum of the rises from each of those readings to the next */
+  uint32_t earliest; /* the count in the first of them, or 0 if there are none */
+  uint32_t latest;   /* the count in the last of them, or 0 if there are none */
 } history_counts;
 
 typedef struct {

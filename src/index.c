@@ -53,7 +53,9 @@ static StetOutcome index_Index_count(Index *self, SpanList spans, StetOutcome ok
   for (size_t i = 0; i < spans.size; i++) {
     Span span = spans.data[i];  // A DayNumber fits in 32 bits.
     history_counts counts = history_count(self->history, (int32_t)span.first, (int32_t)span.last);
-    stet_push(&answers, (Counts){.readings = counts.readings, .growth = counts.growth, .latest = counts.latest});
+    Counts answer = {
+        .readings = counts.readings, .growth = counts.growth, .earliest = counts.earliest, .latest = counts.latest};
+    stet_push(&answers, answer);
   }
   pthread_mutex_unlock(&self->lock);
   return is_built ? ok(answers) : fail_with_NotBuilt((NotBuilt){0});

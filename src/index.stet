@@ -22,6 +22,7 @@ fn Span.is_split_into(self, parts: [Span]) -> Bool {
 pub data Counts {
   readings: Size,  // how many days of the span have a reading
   growth: Size,    // the sum of the rises from each of those readings to the next
+  earliest: u32,   // the count in the first of them, or 0 if there are none
   latest: u32,     // the count in the last of them, or 0 if there are none
 }
 
@@ -44,7 +45,7 @@ pub fn fit_their_spans(spans: [Span], counts: [Counts]) -> Bool {
 }
 
 fn Counts.fit(self, span: Span) -> Bool {
-  if @readings == 0 { return @growth == 0 and @latest == 0 }
+  if @readings == 0 { return @growth == 0 and @earliest == 0 and @latest == 0 }
   @readings <= span.days() and @growth <= (@readings - 1) * largest_count
 }
 
@@ -60,6 +61,10 @@ fn agree(span: Span, counts: Counts, other_span: Span, other: Counts) -> Bool {
     extra_readings = counts.readings - other.readings
     if extra_readings > span.days() - other_span.days() { return false }
     if extra_readings == 0 and counts != other { return false }
+  }
+
+  if span.first == other_span.first and counts.readings > 0 and other.readings > 0 {
+    if counts.earliest != other.earliest { return false }
   }
 
   if span.last == other_span.last and counts.readings > 0 and other.readings > 0 {

@@ -21,18 +21,19 @@ test "a count that drops starts a new baseline" {
     2027-01-04 reallocated=3
 
     """
-  expect totals(history) == Counts { readings: 4, growth: 6, latest: 3 }
+  expect totals(history) == Counts { readings: 4, growth: 6, earliest: 40, latest: 3 }
 }
 
 test "other fields, tabs, blank lines and CR LF are accepted" {
   history = "\r\n2027-01-01\tstatus=ok  reallocated=4294967295 not_reallocated=1\r\n\n"
-  expect totals(history) == Counts { readings: 1, growth: 0, latest: 4_294_967_295 }
+  expect totals(history)
+    == Counts { readings: 1, growth: 0, earliest: 4_294_967_295, latest: 4_294_967_295 }
   expect index_of(history).last_damaged_line() is none
 }
 
 test "a serial number that resembles a date doesn't damage its line" {
   history = "2027-01-01 serial=1234-56-7890 reallocated=7 slot=0000-03-00\n"
-  expect totals(history) == Counts { readings: 1, growth: 0, latest: 7 }
+  expect totals(history) == Counts { readings: 1, growth: 0, earliest: 7, latest: 7 }
 }
 
 test "a damaged line is skipped, and its number is kept" {
@@ -54,7 +55,7 @@ test "a damaged line is skipped, and its number is kept" {
     "2027-01-00 reallocated=1",
   )
   index = index_of("2027-01-01 reallocated=7\n{line}\n")
-  expect index.count([all_time]) == [Counts { readings: 1, growth: 0, latest: 7 }]
+  expect index.count([all_time]) == [Counts { readings: 1, growth: 0, earliest: 7, latest: 7 }]
   expect index.last_damaged_line() == 2
 }
 
@@ -77,7 +78,7 @@ fn field_of(pieces: [Piece]) -> Text { "id={pieces.map(piece => piece.written).j
 test "a field is ignored wherever it is, if no line could begin in it" (pieces: List<Piece>) {
   field = field_of(pieces) + each("T", "-", "890")
   history = "2027-01-01 {field} reallocated=7 {field}\n"
-  expect totals(history) == Counts { readings: 1, growth: 0, latest: 7 }
+  expect totals(history) == Counts { readings: 1, growth: 0, earliest: 7, latest: 7 }
 }
 
 test "a field after the count is ignored unless it ends with a date" (pieces: List<Piece>) {
@@ -108,7 +109,7 @@ test "an index with no history says so, in place of counting nothing" {
   expect open("missing.history").count([all_time]) fails NotBuilt {}
   expect open("missing.history").last_gap(all_time) fails NotBuilt {}
   expect open("missing.history").last_damaged_line() fails NotBuilt {}
-  expect totals("") == Counts { readings: 0, growth: 0, latest: 0 }
+  expect totals("") == Counts { readings: 0, growth: 0, earliest: 0, latest: 0 }
 }
 
 test "an update indexes the file, in place of whatever was there" {
@@ -116,7 +117,7 @@ test "an update indexes the file, in place of whatever was there" {
   index.rebuild("2020-01-01 reallocated=900\nnonsense\n")
   for _ in 0..2 {
     index.update(max_bytes: 1000)
-    expect index.count([all_time]) == [Counts { readings: 6, growth: 11, latest: 21 }]
+    expect index.count([all_time]) == [Counts { readings: 6, growth: 11, earliest: 10, latest: 21 }]
     expect index.last_damaged_line() is none
   }
 }
@@ -129,7 +130,7 @@ test "an update that can't read the file leaves no old counts behind" {
 
 test "counts that shrink as the span widens are noticed" {
   spans = [Span { first: 1, last: 2 }, Span { first: 1, last: 3 }]
-  narrow = Counts { readings: 2, growth: 5, latest: 5 }
+  narrow = Counts { readings: 2, growth: 5, earliest: 0, latest: 5 }
   expect never_shrink(spans, [narrow, narrow])
   expect not never_shrink(spans, [narrow, Counts { ..narrow, growth: 4 }])
   expect not never_shrink(spans, [narrow, Counts { ..narrow, readings: 1 }])
@@ -139,7 +140,7 @@ test "counts that shrink as the span widens are noticed" {
 fn span(first: DayNumber, last: DayNumber) -> Span { Span { first, last } }
 
 fn counted(readings: Size, growth: Size, latest: u32) -> Counts {
-  Counts { readings, growth, latest }
+  Counts { readings, growth, earliest: 0, latest }
 }
 
 test "counts that no span of that length could have are noticed" {
@@ -154,6 +155,7 @@ test "counts that no span of that length could have are noticed" {
     counted(1, 1, 1),
     counted(0, 1, 0),
     counted(0, 0, 1),
+    Counts { ..counted(0, 0, 0), earliest: 1 },
     counted(2, 1 << 32, 0),
   )
   expect not fit_their_spans(three_days, [wrong])
@@ -169,6 +171,13 @@ test "two spans that disagree about the days that they share are noticed" {
   spans = [span(1, 3), other_span]
   expect agree_where_they_overlap(spans, [counted(2, 5, 9), right])
   expect not agree_where_they_overlap(spans, [counted(2, 5, 9), wrong])
+}
+
+test "two spans that begin on one day, but with different counts, are noticed" {
+  spans = [span(1, 3), span(1, 4)]
+  wider = counted(3, 5, 9)
+  expect agree_where_they_overlap(spans, [counted(2, 5, 9), wider])
+  expect not agree_where_they_overlap(spans, [counted(2, 5, 9), Counts { ..wider, earliest: 1 }])
 }
 
 test "parts whose counts don't add up to the whole's are noticed" {
@@ -210,10 +219,11 @@ test "true counts pass the checks, for every history of six days and three count
 type EarlyDay = Int where 0 <= it <= 7
 
 fn plain_counts(readings: [(EarlyDay, u32)], days: Span) -> Counts {
-  var counts = Counts { readings: 0, growth: 0, latest: 0 }
+  var counts = Counts { readings: 0, growth: 0, earliest: 0, latest: 0 }
   for day in days.first..=days.last {
     (_, count) = readings.last_where(reading => reading.0 == day) else continue
     if counts.readings > 0 and count > counts.latest { counts.growth += count - counts.latest }
+    if counts.readings == 0 { counts.earliest = count }
     counts.readings += 1
     counts.latest = count
   }

@@ -40,7 +40,7 @@ test "a report ranks the accelerating drives, and names those that it can't judg
        2  gappy           +1           ?           ?         +41    +42     50
 
     Not judged:
-    gappy  4 of 5 readings; last gap 2027-02-26
+    gappy  4 of 5 readings; last gap 2027-02-26; count went from 0 to 50
 
     """
   with_files(files, () => {
@@ -68,7 +68,7 @@ test "a reset in the middle of a window doesn't hide the growth around it" with 
 test "a torn last line isn't a reading, though it looks like one" with scenarios {
   drive = history("2027-02-27", [0, 0, 1, 3]) + "2027-02-28 reallocated=12"
   expect report_on(drive, "--window 1")
-    .ends_with("Not judged:\nsda  4 of 5 readings; last gap 2027-02-28\n")
+    .ends_with("Not judged:\nsda  4 of 5 readings; last gap 2027-02-28; count went from 0 to 3\n")
 }
 
 test "the last gap is cut off at the period's ends, and needs a reading in it" with scenarios {
@@ -77,6 +77,19 @@ test "the last gap is cut off at the period's ends, and needs a reading in it" w
   expect report_on(began_late, "--window 1 --through 2027-02-24")
     .ends_with("; last gap 2027-02-23 to 2027-02-24\n")
   expect report_on(began_late, "--window 1 --through 2027-03-05").ends_with("0 of 5 readings\n")
+}
+
+test "a count that moved across a gap is shown, but doesn't make a drive growing" with scenarios {
+  (first, last, moved) =
+    each((8, 2008, "; count went from 8 to 2008"), (8, 3, "; count went from 8 to 3"), (8, 8, ""))
+  drive = until_yesterday([1, none, u32(first), none, u32(last), none])
+  expect report_on(drive, "--window 1") == """
+    Reallocated sectors through 2027-02-28: 0 of 1 drive flagged
+
+    Not judged:
+    sda  2 of 5 readings; last gap 2027-02-28{moved}
+
+    """
 }
 
 test "a reading from the far future doesn't move the windows" with scenarios {

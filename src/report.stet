@@ -178,6 +178,10 @@ fn Survey.reasons(self, period: Period) -> Text {
     if gap.last != gap.first { text.add(" to {Date.from_day_number(gap.last)}") }
   }
 
+  if @whole.earliest != @whole.latest {
+    text.add("; count went from {@whole.earliest} to {@whole.latest}")
+  }
+
   if @last_damaged_line is some(line) { text.add("; line {line} is damaged") }
   text
 }

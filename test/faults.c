@@ -54,6 +54,7 @@ history_counts __wrap_history_count(const history_index *index, int32_t first, i
     case '-': counts.growth--; break;
     case '>': counts.readings++; break;
     case '<': counts.readings--; break;
+    case 'e': counts.earliest++; break;
     case 'l': counts.latest++; break;
     case 'n': counts.growth = -1; break;
   }

@@ -18,7 +18,7 @@ GUARD_FIRED = "Ensures at src/index.stet"
 # These are the faults in faults.c.
 WORKS, KILLED, NO_GROWTH, ONE_READING, NEGATIVE_GROWTH = ".kgrn"
 GROWTH_OFF_BY_ONE, READINGS_OFF_BY_ONE, WRONG_LATEST = "+-", "><", "l"
-GAP_OUTSIDE_SPAN = "o"
+WRONG_EARLIEST, GAP_OUTSIDE_SPAN = "eo"
 
 # The first drive is opened and updated. Then come the counts for four windows and for the whole,
 # and the last gap.
@@ -93,7 +93,7 @@ def check_watcher_outlasts_kills():
 
 
 def check_wrong_counts():
-    for lie in NO_GROWTH + ONE_READING + WRONG_LATEST:
+    for lie in NO_GROWTH + ONE_READING + WRONG_EARLIEST + WRONG_LATEST:
         check_same_report(WORKS * WHOLE + lie, GUARD_FIRED)
     for call in range(FIRST_WINDOW, WHOLE + 1):
         for lie in GROWTH_OFF_BY_ONE + READINGS_OFF_BY_ONE:

@@ -23,6 +23,7 @@ static StetOutcome updated(void) { return (StetOutcome){.is_ok = true}; }
 
 static StetOutcome check_counts(CountsList counts) {
   assert(counts.size == 2 && counts.data[0].readings == 1 && counts.data[1].growth == 3);
+  assert(counts.data[1].earliest == 1 && counts.data[1].latest == 4);
   return (StetOutcome){.is_ok = true};
 }
 

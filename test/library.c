@@ -41,7 +41,8 @@ static void expect_same(const history_index *kept, const history_index *fresh) {
   for (int first = JANUARY_1; first < JANUARY_1 + DAYS; first++) {
     for (int last = first; last < JANUARY_1 + DAYS; last++) {
       history_counts a = history_count(kept, first, last), b = history_count(fresh, first, last);
-      assert(a.readings == b.readings && a.growth == b.growth && a.latest == b.latest);
+      assert(a.readings == b.readings && a.growth == b.growth);
+      assert(a.earliest == b.earliest && a.latest == b.latest);
       history_gap c = {0}, d = {0};
       assert(history_last_gap(kept, first, last, &c) == (a.readings <= last - first));
       assert(history_last_gap(fresh, first, last, &d) == (b.readings <= last - first));

@@ -51,6 +51,8 @@ def reasons(counts, damaged, days):
     if found:
         gap = [list(run) for is_read, run in itertools.groupby(days, counts.__contains__) if not is_read][-1]
         parts.append(f"last gap {gap[0]}" + (f" to {gap[-1]}" if len(gap) > 1 else ""))
+        if found[0] != found[-1]:
+            parts.append(f"count went from {found[0]} to {found[-1]}")
     if damaged:
         parts.append(f"line {damaged} is damaged")
     return "; ".join(parts)
