@@ -67,8 +67,9 @@ test "a reset in the middle of a window doesn't hide the growth around it" with 
 
 test "a torn last line isn't a reading, though it looks like one" with scenarios {
   drive = history("2027-02-27", [0, 0, 1, 3]) + "2027-02-28 reallocated=12"
-  expect report_on(drive, "--window 1")
-    .ends_with("Not judged:\nsda  4 of 5 readings; last gap 2027-02-28; count went from 0 to 3\n")
+  expect report_on(drive, "--window 1").ends_with(
+    "Not judged:\nsda  4 of 5 readings; last gap 2027-02-28; count went from 0 to 3; last line is torn\n"
+  )
 }
 
 test "the last gap is cut off at the period's ends, and needs a reading in it" with scenarios {

@@ -127,31 +127,40 @@ fn Rack.survey_drive(edit self, grant: grants.Readable, name: Str, period: Perio
 
 fn history_file(folder: Path, name: Str) -> Path { "{folder}/{name}{extension}" }
 
-fn update(index: Index) { index.update(max_history_bytes) }
+// Returns whether the file ends in a torn line. It doesn't, or the library would have crashed.
+fn update(index: Index) -> Bool {
+  index.update(max_history_bytes)
+  false
+}
 
-// The library would crash on a torn line again, so it's given just the whole ones.
-fn rebuild(index: Index, file: Path) {
+// The library would crash on a torn line again, so it's given just the whole ones. Returns whether
+// there was one. That goes by the bytes, since a crash can have other causes.
+fn rebuild(index: Index, file: Path) -> Bool {
   claim before Indexes.rebuild(_, lines) {
     last io.read(path, _) returned history and path == file and lines == whole_lines(history)
   }
 
-  index.rebuild(whole_lines(io.read(file, max_history_bytes)))
+  contents = io.read(file, max_history_bytes)
+  kept = whole_lines(contents)
+  index.rebuild(kept)
+  kept.size < contents.size
 }
 
-// Calls `build` on the drive's index, and then surveys it. Returns none if the library crashes
-// meanwhile, or gives counts that can't be true. A survey is never pieced together from two tries.
+// Calls `build` on the drive's index, which says whether the file is torn, and then surveys it.
+// Returns none if the library crashes meanwhile, or gives counts that can't be true. A survey is
+// never pieced together from two tries.
 fn Rack.survey_after<E: Copy>(
   edit self,
   grant: grants.Readable,
   name: Str,
   period: Period,
-  build: concurrent fn(Index) fails E,
+  build: concurrent fn(Index) -> Bool fails E,
 ) -> Survey? {
   survey: Survey? = {
     index = @indexes.get_or_insert_by(name, () => open_index(grant, name))
     catch_crash(() => {
-      build(index)
-      read_survey(index, period) catch NotBuilt(_) { none }
+      is_torn = build(index)
+      read_survey(index, period, is_torn) catch NotBuilt(_) { none }
     })
   } catch tasks.StopReport(_) {
     none
@@ -204,7 +213,7 @@ spec fn is_answer_for(period: Period, survey: Survey) -> Bool {
   }
 }
 
-fn read_survey(index: Index, period: Period) -> Survey {
+fn read_survey(index: Index, period: Period, is_torn: Bool) -> Survey {
   claim if succeeds { is_answer_for(period, result) }
 
   // A report can't contradict itself, as by "29 of 29 readings" for a drive that isn't judged.
@@ -224,6 +233,7 @@ fn read_survey(index: Index, period: Period) -> Survey {
     whole: counts[4],
     last_gap: index.last_gap(period.whole()),
     last_damaged_line: index.last_damaged_line(),
+    is_torn,
   }
 }
 

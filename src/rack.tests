@@ -113,6 +113,25 @@ test "crashes in any of the library's calls don't change a report, or the next o
   expect report_text(edit rack) == expected
 }
 
+test "a crash doesn't make a line torn, or hide one that is" {
+  io.save("testdata/rack/cut.history", history("2027-02-28", [0, 20, 40, 60]) + "2027-03-01 re")
+  io.save("testdata/rack/gappy.history", history("2027-03-01", [0, 20, none, 60, 80]))
+  expected = fresh_report()
+  expect expected.contains("2 of 4 drives flagged, 2 growing")
+  expect expected.ends_with("""
+    cut    4 of 5 readings; last gap 2027-03-01; count went from 0 to 60; last line is torn
+    gappy  4 of 5 readings; last gap 2027-02-27; count went from 0 to 80
+
+    """)
+
+  var rack = Rack.new("testdata/rack")
+  expect report_despite(edit rack, [each(all_faults), each(all_faults)]) == expected
+
+  // Nor is a tear remembered once its line has been finished.
+  io.save("testdata/rack/cut.history", history("2027-03-01", [none, 20, 40, 60, 80]))
+  expect not report_text(edit rack).contains("last line is torn")
+}
+
 test "a library that keeps crashing gives no report, until it works again" {
   var rack = Rack.new("testdata/rack")
   fault = Fault.crashes(each(Call.open, Call.count, Call.last_gap, Call.last_damaged_line))

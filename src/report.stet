@@ -4,12 +4,13 @@ import unicode
 import ./index { Counts, Span }
 import ./trend { Period, Threshold, Verdict, window_count }
 
-// What one drive's index says about a period.
+// What one drive's index says about a period, and how the history that it was built from ends.
 pub data Survey {
   windows: [Counts; window_count],
   whole: Counts,
   last_gap: Span?,
   last_damaged_line: Size?,
+  is_torn: Bool,
 }
 
 pub data Surveyed { name: Text, survey: Survey }
@@ -183,5 +184,6 @@ fn Survey.reasons(self, period: Period) -> Text {
   }
 
   if @last_damaged_line is some(line) { text.add("; line {line} is damaged") }
+  if @is_torn { text.add("; last line is torn") }
   text
 }

@@ -6,7 +6,10 @@ fn drive(name: Str, growth: [Size; 4]) -> Surveyed {
   var windows = [Counts { readings: 8, growth: 0, earliest: 100, latest: 100 }; 4]
   for i, grown in growth { windows[i].growth = grown }
   whole = Counts { readings: 29, growth: growth.sum(), earliest: 100, latest: 100 }
-  Surveyed { name, survey: Survey { windows, whole, last_gap: none, last_damaged_line: none } }
+  Surveyed {
+    name,
+    survey: Survey { windows, whole, last_gap: none, last_damaged_line: none, is_torn: false },
+  }
 }
 
 test "an empty rack gets just the heading" {

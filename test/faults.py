@@ -36,9 +36,10 @@ def build_faulty_program():
 
 def fill_rack():
     os.mkdir("rack")
-    for name, counts in [("a", [10, 11, 13, 16, 20]), ("b", [0, 0, 1, 3, 9]), ("c", [1, 2, 3, 4])]:
+    drives = {"a": [10, 11, 13, 16, 20], "b": [0, 0, 1, 3, 9], "c": [1, 2, 3, 4], "d": [0, 20, 40, 60]}
+    for name, counts in drives.items():
         lines = [f"2027-01-0{day} reallocated={count}\n" for day, count in enumerate(counts, 1)]
-        torn = "2027-01-05 reallocated=7" if name == "b" else ""
+        torn = "2027-01-05 reallocated=7" if name in "bd" else ""
         pathlib.Path(f"rack/{name}.history").write_text("".join(lines) + torn)
     os.mkfifo(FAULTS)
 
@@ -62,7 +63,7 @@ def check_kill_in_each_call():
     """That includes the calls that open and close an index, and those of a rebuild."""
     _, left = report_despite(WORKS * 1000)
     calls = 1000 - left
-    assert calls >= 3 * 9, calls
+    assert calls >= 4 * 9, calls
     for call in range(calls):
         check_same_report(WORKS * call + KILLED, "killed by signal 9")
 
@@ -88,7 +89,7 @@ def check_watcher_outlasts_kills():
         watcher.terminate()
         watcher.wait()
     logged = pathlib.Path("watch.log").read_text()
-    assert heading.endswith(b" of 3 drives flagged\n"), (heading, logged)
+    assert heading.endswith(b" of 4 drives flagged\n"), (heading, logged)
     assert "keeps crashing on a, so there's no report; trying again" in logged, logged
 
 
@@ -105,7 +106,11 @@ def check_wrong_counts():
 FAULTY_PROGRAM = build_faulty_program()
 fill_rack()
 EXPECTED = subprocess.run([os.environ["PROGRAM"], *OPTIONS], capture_output=True, text=True).stdout
-assert "2 of 3 drives flagged" in EXPECTED, EXPECTED
+assert "2 of 4 drives flagged, 1 growing" in EXPECTED, EXPECTED
+assert EXPECTED.endswith(
+    "c  4 of 5 readings; last gap 2027-01-05; count went from 1 to 4\n"
+    "d  4 of 5 readings; last gap 2027-01-05; count went from 0 to 60; last line is torn\n"
+), EXPECTED
 check_kill_in_each_call()
 check_kills_in_a_row()
 check_watcher_outlasts_kills()

@@ -28,14 +28,15 @@ def parse_line(line):
 
 
 def read_history(path):
-    """Returns the counts by date, and the number of the last damaged line."""
+    """Returns the counts by date, the number of the last damaged line, and whether the last is torn."""
     counts, damaged = {}, None
-    for number, line in enumerate(path.read_bytes().split(b"\n")[:-1], 1):
+    *lines, unfinished = path.read_bytes().split(b"\n")
+    for number, line in enumerate(lines, 1):
         if reading := parse_line(line):
             counts[reading[0]] = reading[1]
         elif line.strip(b" \t\r"):
             damaged = number
-    return counts, damaged
+    return counts, damaged, unfinished != b""
 
 
 def window_growth(counts, days):
@@ -45,7 +46,7 @@ def window_growth(counts, days):
     return sum(max(counts[after] - counts[before], 0) for before, after in zip(days, days[1:]))
 
 
-def reasons(counts, damaged, days):
+def reasons(counts, damaged, is_torn, days):
     found = [counts[day] for day in days if day in counts]
     parts = [f"{len(found)} of {len(days)} readings"]
     if found:
@@ -55,6 +56,8 @@ def reasons(counts, damaged, days):
             parts.append(f"count went from {found[0]} to {found[-1]}")
     if damaged:
         parts.append(f"line {damaged} is damaged")
+    if is_torn:
+        parts.append("last line is torn")
     return "; ".join(parts)
 
 
@@ -64,9 +67,9 @@ def report(folder, last_day, window, threshold=10):
     paths = sorted(pathlib.Path(folder).glob("*.history"), key=lambda path: path.stem)
     flagged, growing, unjudged = [], [], []
     for path in paths:
-        counts, damaged = read_history(path)
+        counts, damaged, is_torn = read_history(path)
         if any(day not in counts for day in days):
-            unjudged.append(f"{path.stem} {reasons(counts, damaged, days)}")
+            unjudged.append(f"{path.stem} {reasons(counts, damaged, is_torn, days)}")
         growth = [window_growth(counts, days[at : at + window + 1]) for at in range(0, 4 * window, window)]
         total = sum(grown for grown in growth if grown is not None)
         cells = " ".join("?" if grown is None else f"+{grown}" for grown in growth)
