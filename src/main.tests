@@ -115,6 +115,200 @@ test "a file that can't be read doesn't hold back the others' warnings" with sce
   })
 }
 
+// Returns a history for the 29 days up to 2027-01-06, which are numbered from 0.
+fn four_weeks(count_on: fn(Int) -> Int?) -> Text {
+  history("2027-01-06", List.filled_by(29, day => count_on(day).map(count => u32(count))))
+}
+
+// Checks the whole report on a rack of these files, through 2027-01-06.
+fn expect_report(rack: [(Str, Text)], options: Str, stdout: Text, exit_code: u8 = 0) {
+  with_files([], () => {
+    for (name, contents) in rack { write_file("rack/{name}", contents) }
+    expect run_command("report rack --through 2027-01-06 {options}")
+      == CommandResult { exit_code, stdout }
+  })
+}
+
+test "a sudden loss and a steady one are shown, though neither is flagged" with scenarios {
+  rack: List<(Str, Text)> = [
+    ("sda.history", four_weeks(day => [0, 0, 1, 3, 7][day.ceil_div(7)])),
+    ("sdb.history", four_weeks(day => 8 + 400 * max(day - 23, 0))),
+    ("sdc.history", four_weeks(day => if day == 10 { none } else { 500 + 40 * day })),
+    ("sdd.history", four_weeks(day => if day < 20 { 0 } else { 1 })),
+    ("sde.history", four_weeks(_ => 8)),
+  ]
+  expected = """
+    Reallocated sectors through 2027-01-06: 1 of 5 drives flagged, 2 growing
+
+    Growth in the 7 days up to each date:
+    Rank  Drive  2026-12-16  2026-12-23  2026-12-30  2027-01-06  Count
+       1  sda            +0          +1          +2          +4      7
+
+    Growing but not flagged, in the 7 days up to each date:
+    Rank  Drive  2026-12-16  2026-12-23  2026-12-30  2027-01-06  Total  Count
+       1  sdb            +0          +0          +0       +2000  +2000   2008
+       2  sdc          +280           ?        +280        +280   +840   1620
+
+    Not judged:
+    sdc  28 of 29 readings; last gap 2026-12-19; count went from 500 to 1620
+
+    """
+  expect_report(rack, "", expected)
+}
+
+test "a total of 10 is shown and 9 isn't, and growth before the windows doesn't count"
+    with scenarios {
+  rack: List<(Str, Text)> = [
+    ("nine.history", history("2027-01-06", [5, 14, 14, 14, 14])),
+    ("ten.history", history("2027-01-06", [5, 15, 15, 15, 15])),
+    ("also-ten.history", history("2027-01-06", [0, 3, 6, 8, 10])),
+    ("eleven.history", history("2027-01-06", [100, 100, 100, 111, 111])),
+    ("old.history", history("2027-01-06", [0, 900, 900, 900, 900, 900])),
+  ]
+  expected = """
+    Reallocated sectors through 2027-01-06: 0 of 5 drives flagged, 3 growing
+
+    Growing but not flagged, in the 1 day up to each date:
+    Rank  Drive     2027-01-03  2027-01-04  2027-01-05  2027-01-06  Total  Count
+       1  eleven            +0          +0         +11          +0    +11    111
+       2  also-ten          +3          +3          +2          +2    +10     10
+       3  ten              +10          +0          +0          +0    +10     15
+
+    """
+  expect_report(rack, "--window 1", expected)
+}
+
+test "a missing day leaves its window incomplete, or both where two meet" with scenarios {
+  rack: List<(Str, Text)> = [
+    ("meet.history", history("2027-01-06", [0, 5, 10, 20, none, 200, 300, 301, 303])),
+    ("inside.history", history("2027-01-06", [0, 0, 0, 0, 0, 0, 0, none, 5000])),
+    ("quiet.history", history("2027-01-04", [10, 20, 30, 40, 50, 60, 70])),
+    ("twice.history", history("2027-01-06", [7, 7, none, none, 7, 7, 7, 7])),
+    ("late.history", history("2027-01-06", [1, none, none, none, none, none, 4, 10, 16, 99])),
+  ]
+  expected = """
+    Reallocated sectors through 2027-01-06: 0 of 5 drives flagged, 3 growing
+
+    Growing but not flagged, in the 2 days up to each date:
+    Rank  Drive  2026-12-31  2027-01-02  2027-01-04  2027-01-06  Total  Count
+       1  late            ?           ?           ?         +89    +89     99
+       2  quiet         +20         +20         +20           ?    +60     70
+       3  meet          +10           ?           ?          +3    +13    303
+
+    Not judged:
+    inside  8 of 9 readings; last gap 2027-01-05; count went from 0 to 5000
+    late    4 of 9 readings; last gap 2026-12-29 to 2027-01-02; count went from 4 to 99
+    meet    8 of 9 readings; last gap 2027-01-02; count went from 0 to 303
+    quiet   7 of 9 readings; last gap 2027-01-05 to 2027-01-06; count went from 10 to 70
+    twice   6 of 9 readings; last gap 2027-01-01 to 2027-01-02
+
+    """
+  expect_report(rack, "--window 2", expected)
+}
+
+test "a drop adds nothing to a total, and a later reading isn't the count" with scenarios {
+  rack: List<(Str, Text)> = [
+    ("reset.history", history("2027-01-06", [900, 903, 2, 4, 4])),
+    ("dropped.history", history("2027-01-06", [900, 900, 0, 0, 4])),
+    ("swapped.history", history("2027-01-06", [700, 700, none, 3, 3])),
+    ("future.history", history("2027-01-07", [0, 2, 4, 6, none, 5000])),
+  ]
+  expected = """
+    Reallocated sectors through 2027-01-06: 0 of 4 drives flagged, 2 growing
+
+    Growing but not flagged, in the 1 day up to each date:
+    Rank  Drive   2027-01-03  2027-01-04  2027-01-05  2027-01-06  Total  Count
+       1  future          +2          +2          +2           ?     +6      6
+       2  reset           +3          +0          +2          +0     +5      4
+
+    Not judged:
+    future   4 of 5 readings; last gap 2027-01-06; count went from 0 to 6
+    swapped  4 of 5 readings; last gap 2027-01-04; count went from 700 to 3
+
+    """
+  expect_report(rack, "--window 1 --growing 5", expected)
+}
+
+test "torn, damaged, empty and stale histories each get their reasons" with scenarios {
+  rack: List<(Str, Text)> = [
+    ("torn.history", history("2027-01-05", [10, 30, 50, 70]) + "2027-01-06 reallocated=9"),
+    ("today.history", history("2027-01-06", [10, 30, 50, 70, 90]) + "2027-01-07 reall"),
+    (
+      "both.history",
+      history("2027-01-03", [4, 4])
+        + "2027-01-04 reallo2027-01-05 reallocated=4\n2027-01-06 reallocated=4\n2027-01-07",
+    ),
+    ("empty.history", ""),
+    ("stub.history", "2027-01-06 reallocated=3"),
+    ("gone.history", history("2026-06-01", [77])),
+  ]
+  expected = """
+    Reallocated sectors through 2027-01-06: 0 of 6 drives flagged, 2 growing
+
+    Growing but not flagged, in the 1 day up to each date:
+    Rank  Drive  2027-01-03  2027-01-04  2027-01-05  2027-01-06  Total  Count
+       1  today         +20         +20         +20         +20    +80     90
+       2  torn          +20         +20         +20           ?    +60     70
+
+    Not judged:
+    both   3 of 5 readings; last gap 2027-01-04 to 2027-01-05; line 3 is damaged; last line is torn
+    empty  0 of 5 readings
+    gone   0 of 5 readings
+    stub   0 of 5 readings; last line is torn
+    torn   4 of 5 readings; last gap 2027-01-06; count went from 10 to 70; last line is torn
+
+    """
+  expect_report(rack, "--window 1", expected)
+}
+
+test "with no growing drive, the report doesn't mention any" with scenarios {
+  rack: List<(Str, Text)> = [
+    ("rising.history", history("2027-01-06", [10, 11, 13, 16, 21])),
+    ("steady.history", history("2027-01-06", [0, 200, 400, 600, 800])),
+    ("gap.history", history("2027-01-06", [0, 999, none, 5000, 5000])),
+  ]
+  expected = """
+    Reallocated sectors through 2027-01-06: 1 of 3 drives flagged
+
+    Growth in the 1 day up to each date:
+    Rank  Drive   2027-01-03  2027-01-04  2027-01-05  2027-01-06  Count
+       1  rising          +1          +2          +3          +5     21
+
+    Not judged:
+    gap  4 of 5 readings; last gap 2027-01-04; count went from 0 to 5000
+
+    """
+  expect_report(rack, "--window 1 --growing 1000", expected)
+}
+
+test "flagged, growing, unjudged and unreadable drives each keep their place" with scenarios {
+  rack: List<(Str, Text)> = [
+    ("fast.history", history("2027-01-06", [0, 100, 300, 600, 1000])),
+    ("slow.history", history("2027-01-06", [3, 3, 3, 3, 4])),
+    ("zz.history", history("2027-01-06", [1, 2, 4, 8])),
+    ("flat.history", history("2027-01-06", [9, 9, 9, 9, 9])),
+    ("aa.history/stray.txt", "x\n"),
+  ]
+  expected = """
+    Reallocated sectors through 2027-01-06: 1 of 5 drives flagged, 2 growing
+
+    Growth in the 1 day up to each date:
+    Rank  Drive  2027-01-03  2027-01-04  2027-01-05  2027-01-06  Count
+       1  fast         +100        +200        +300        +400   1000
+
+    Growing but not flagged, in the 1 day up to each date:
+    Rank  Drive  2027-01-03  2027-01-04  2027-01-05  2027-01-06  Total  Count
+       1  zz              ?          +1          +2          +4     +7      8
+       2  slow           +0          +0          +0          +1     +1      4
+
+    Not judged:
+    zz  4 of 5 readings; last gap 2027-01-02; count went from 1 to 8
+    aa  can't be read: it's a folder
+
+    """
+  expect_report(rack, "--window 1 --growing 1", expected, exit_code: 1)
+}
+
 test "a wrong command line or a missing folder gives no report" with scenarios {
   (arguments, message) = each(
     ("report nowhere", "no such file or folder"),
