@@ -1,5 +1,5 @@
 #!/usr/bin/env python3
-"""Runs the built program on a large rack, on the longest history, and on files of any size."""
+"""Runs the built program on large racks, on the longest history, and on files of any size."""
 import datetime
 import os
 import pathlib
@@ -38,6 +38,22 @@ def check_large_rack():
     assert crashes == 100, crashes
 
 
+def check_large_rack_with_gaps():
+    """All 1,000 drives lack a reading in the first window, and one in every 100 days before it."""
+    days = [(3652 - ago, LAST_DAY - datetime.timedelta(ago)) for ago in range(3652, -1, -1) if ago % 100 != 25]
+    text = "".join(f"{day} reallocated={n} temperature=34\n" for n, day in days)
+    os.mkdir("gaps")
+    names = [f"sd{number:03}" for number in range(1000)]
+    for name in names:
+        pathlib.Path(f"gaps/{name}.history").write_text(text)
+
+    lines, crashes = report("gaps", "--through", str(LAST_DAY))
+    assert lines[0].endswith(": 0 of 1,000 drives flagged, 1,000 growing") and crashes == 0, lines[0]
+    growing = [f"{rank} {name} ? +7 +7 +7 +21 3652" for rank, name in enumerate(names, 1)]
+    reasons = "28 of 29 readings; last gap 2026-12-12; count went from 3624 to 3652"
+    assert lines[3:] == growing + ["Not judged:"] + [f"{name} {reasons}" for name in names]
+
+
 def check_longest_history():
     """It's written backward, and swings between 0 and the largest count more and more often."""
     window, largest = 913_014, 2**32 - 1
@@ -53,6 +69,12 @@ def check_longest_history():
     lines, _ = report("long", "--through", "9999-12-31", "--window", str(window))
     growth = " ".join(f"+{window // period * largest}" for period in periods)
     assert lines[3] == f"1 sda {growth} {largest}", lines
+
+    # Longer windows begin before its first reading, so the last gap is as far back as it can be.
+    lines, _ = report("long", "--through", "9999-12-31", "--window", str(window + 1))
+    assert lines[0].endswith(": 0 of 1 drive flagged, 1 growing") and lines[3].startswith("1 sda ? +"), lines
+    reasons = f"last gap 0000-12-30 to 0000-12-31; count went from 0 to {largest}"
+    assert lines[5] == f"sda {last} of {last + 2} readings; {reasons}", lines
 
 
 def check_every_size():
@@ -77,5 +99,6 @@ def check_every_size():
 
 
 check_large_rack()
+check_large_rack_with_gaps()
 check_longest_history()
 check_every_size()
