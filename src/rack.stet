@@ -226,6 +226,9 @@ fn read_survey(index: Index, period: Period, is_torn: Bool) -> Survey {
     result.windows.sum(window => window.growth) == result.whole.growth
   }
 
+  // A total never has more sectors than the drive lost in the period.
+  claim if succeeds { trend.total(period, result.windows) <= result.whole.growth }
+
   [a, b, c, d] = period.windows()
   counts = index.count([a, b, c, d, period.whole()])
   Survey {

@@ -43,15 +43,52 @@ fn warnings(period: Period, drives: [Surveyed]) -> List<Surveyed> {
 
 // Returns the growing drives, with the largest total first. Ties go by name.
 fn growing_drives(period: Period, drives: [Surveyed], threshold: Threshold) -> List<Surveyed> {
+  claim is_permutation(result, drives.filter(drive => {
+    trend.verdict(period, drive.survey.windows) != :accelerating
+      and trend.total(period, drive.survey.windows) >= threshold
+  }))
+
+  claim every i in 1..result.size { result[i - 1].total(period) >= result[i].total(period) }
+  claim every i in 1..result.size {
+    if result[i - 1].total(period) == result[i].total(period) {
+      result[i - 1].name <= result[i].name
+    }
+  }
+
   growing = drives.filter(drive => trend.is_growing(period, drive.survey.windows, threshold))
   growing.sorted_by(drive => (-drive.total(period), drive.name[..]))
 }
 
+// No drive that lost enough sectors falls between the two tables, or is in both. No other drive is
+// called growing.
+pub proof fn ranked_once(
+  period: Period,
+  drives: [Surveyed],
+  threshold: Threshold,
+  drive: Surveyed,
+) {
+  require drives.has(drive)
+  claim if trend.total(period, drive.survey.windows) >= threshold {
+    warnings(period, drives).has(drive) != growing_drives(period, drives, threshold).has(drive)
+  } else {
+    not growing_drives(period, drives, threshold).has(drive)
+  }
+}
+
 pub fn Report.text(self, threshold: Threshold) -> Text {
-  // Neither table is left out, unless it has no drives.
+  // No table is left out, unless it has no drives.
   claim if not warnings(@period, @surveyed).is_empty() {
     result.contains(
       unicode.format_table(warning_rows(@period, warnings(@period, @surveyed)), warning_columns)
+    )
+  }
+
+  claim if not growing_drives(@period, @surveyed, threshold).is_empty() {
+    result.contains(
+      unicode.format_table(
+        growing_rows(@period, growing_drives(@period, @surveyed, threshold)),
+        growing_columns,
+      )
     )
   }
 
@@ -129,6 +166,26 @@ const growing_columns: [unicode.Align; 8] = [
 
 // Returns a heading, and then a row for each drive.
 fn growing_rows(period: Period, growing: [Surveyed]) -> List<List<Text>> {
+  claim result.size == growing.size + 1 and every row in result { row.size == 8 }
+  claim every i in 0..growing.size {
+    result[i + 1][0] == "{i + 1}"
+      and result[i + 1][1] == growing[i].name
+      and result[i + 1][6] == "+{trend.total(period, growing[i].survey.windows)}"
+      and result[i + 1][7] == "{growing[i].survey.whole.latest}"
+  }
+
+  // Each window is under the date on which it ends, and only shows growth if it's complete.
+  claim every w in 0..window_count {
+    result[0][w + 2] == "{Date.from_day_number(period.windows()[w].last)}"
+      and every i in 0..growing.size {
+        if period.is_complete(growing[i].survey.windows[w]) {
+          result[i + 1][w + 2] == "+{growing[i].survey.windows[w].growth}"
+        } else {
+          result[i + 1][w + 2] == "?"
+        }
+      }
+  }
+
   var rows: List<List<Text>> = [heading(period, ["Total", "Count"])]
   for position, drive in growing {
     var row: List<Text> = ["{position + 1}", drive.name]

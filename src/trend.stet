@@ -50,7 +50,11 @@ pub fn Period.whole(self) -> Span {
 }
 
 // Whether one of the windows has a reading on each of its days, and on the day before them.
-pub fn Period.is_complete(self, window: Counts) -> Bool { window.readings == @window_days + 1 }
+pub fn Period.is_complete(self, window: Counts) -> Bool {
+  claim every span in @windows() { result == (window.readings == days_in(span)) }
+
+  window.readings == @window_days + 1
+}
 
 pub type Verdict = accelerating | not_accelerating | missing_readings
 
@@ -74,6 +78,10 @@ pub fn verdict(period: Period, windows: [Counts; window_count]) -> Verdict {
 
 // Returns the growth in the complete windows.
 pub fn total(period: Period, windows: [Counts; window_count]) -> Int {
+  claim result == range_list(0, window_count).sum(i => {
+    if windows[i].readings == days_in(period.windows()[i]) { windows[i].growth } else { 0 }
+  })
+
   windows.sum(window => if period.is_complete(window) { window.growth } else { 0 })
 }
 
@@ -82,6 +90,19 @@ pub type Threshold = Int where it >= 1, "must be at least 1"
 
 pub fn is_growing(period: Period, windows: [Counts; window_count], threshold: Threshold) -> Bool {
   verdict(period, windows) != :accelerating and total(period, windows) >= threshold
+}
+
+// Whatever a window with a missing reading seems to have grown by, it changes nothing.
+pub proof fn gaps_add_nothing(
+  period: Period,
+  a: [Counts; window_count],
+  b: [Counts; window_count],
+) {
+  require every i in 0..window_count {
+    a[i] == b[i] or (a[i].readings <= period.window_days and b[i].readings <= period.window_days)
+  }
+
+  claim total(period, a) == total(period, b) and verdict(period, a) == verdict(period, b)
 }
 
 spec fn days_in(span: Span) -> Int { span.last - span.first + 1 }
