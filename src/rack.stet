@@ -110,6 +110,15 @@ fn Rack.survey_drive(edit self, grant: grants.Readable, name: Str, period: Perio
   // A rebuild doesn't judge this drive by another's readings.
   claim before io.read(path, _) { path == history_file(old @folder, name) }
 
+  // A file is only called torn if it was read and found so, and never because of a crash.
+  claim if succeeds and result.is_torn {
+    any io.read(_, _) returned history { ends_torn(history) }
+  }
+
+  claim if succeeds and not result.is_torn {
+    Indexes.update returned _ or any io.read(_, _) returned history { not ends_torn(history) }
+  }
+
   // The library can't read some files that this program can, such as links, or any file once the
   // folder has been replaced. So only our own read, below, decides that a file is unreadable.
   updated = @survey_after(grant, name, period, update) catch glue.LibraryError(_) { none }
@@ -140,11 +149,17 @@ fn rebuild(index: Index, file: Path) -> Bool {
     last io.read(path, _) returned history and path == file and lines == whole_lines(history)
   }
 
+  claim if succeeds {
+    last io.read(_, _) returned history and result == ends_torn(history)
+  }
+
   contents = io.read(file, max_history_bytes)
   kept = whole_lines(contents)
   index.rebuild(kept)
   kept.size < contents.size
 }
+
+spec fn ends_torn(history: [u8]) -> Bool { history.size > 0 and history[history.size - 1] != '\n' }
 
 // Calls `build` on the drive's index, which says whether the file is torn, and then surveys it.
 // Returns none if the library crashes meanwhile, or gives counts that can't be true. A survey is
