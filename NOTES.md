@@ -12,11 +12,9 @@
 9. A window with a missing reading adds nothing to a total or a rank.
 
 ## Other rules
-- A window is complete if it has a reading on each of its days and on the day before them. A drive's total is the growth in its complete windows, and it's growing if it isn't flagged and that total is at least 10, or the number that `--growing` sets.
-- Growing drives have a table of their own, with the largest total first and ties by name, in which an incomplete window shows `?`. The first line counts them, if there are any.
-- The row of a drive that lacks a reading gives its last gap, its earliest and latest counts if they differ, its last damaged line, and whether its last line is torn.
+- `--growing` is read as a 64-bit integer, as `--window` is, so it's refused above 9,223,372,036,854,775,807. No total can come near that.
 - Lines may come in any order. If a day has several readings, the last in the file counts.
-- A line is damaged, and skipped, if its date doesn't exist, if it has a zero byte, or unless it has exactly one count from 0 to 4,294,967,295. Blank lines are ignored. A drive that isn't judged is listed with its last damaged line.
+- A line is damaged, and skipped, if its date doesn't exist, if it has a zero byte, or unless it has exactly one count from 0 to 4,294,967,295. Blank lines are ignored.
 - A field that comes before the count damages its line even by ending with an impossible date, such as 0000-00-00, since the count could then be another line's.
 - A history file may be a link, but not one that leads out of the folder.
 - If a morning's report can't be made, the watcher says why and tries again each minute. It exits with 2 if it can't list the folder at its start, or can't write its output.
