@@ -1,15 +1,22 @@
 # Notes
 
+## Open question
+**Should a watcher's marks be allowed to differ from a fresh run's?** The ticket on new drives has the watcher mark them against the report that it printed the morning before. But SPEC.md and rule 5 say that a report always matches a fresh run's over the same files, and a fresh run can't know what was printed. The ticket doesn't lift that rule, so it's kept: every morning, the watcher goes by the report for one day earlier, worked out from the files as they are now, just as `report` does.
+
+That gives the ticket's marks whenever the watcher's last report was for one day earlier, and the files still give the same tables for that day. They can differ if a reading comes late, an old line is mended, a history is added or becomes readable, or a morning is skipped or repeated. The cost is that **a drive can reach a table without ever being marked**. If Monday's reading comes after Tuesday's report and flags the drive, Wednesday's report flags it for the first time, but unmarked. To mark it, SPEC.md and rule 5 would have to leave out the marks, which would then depend on when the watcher was started.
+
 ## Rules that must always hold
 1. A drive is flagged when, and only when, its growth rose in each of three consecutive windows of equal length.
 2. A window with a missing reading never counts as growth, and a torn line is never taken for a reading.
 3. Growth is never negative. A count that drops starts a new baseline.
-4. A crash of the library never changes a report, including its growing drives and its reasons for not judging one, and doesn't stop the watcher.
-5. However long the watcher has run, its report is the one that a fresh run over the same files would print.
+4. A crash of the library never changes a report, including its growing drives, its marks and its reasons for not judging one, and doesn't stop the watcher.
+5. However long the watcher has run, its report is the one that a fresh run over the same files would print, marks and all.
 6. A span's counts never shrink as the span widens.
 7. No warning is left off the list, the fastest growth comes first, and a drive that couldn't be judged is named, even if it's also growing.
 8. Every drive whose total reaches the number that `--growing` sets is in exactly one of the two ranked tables, and no drive is listed as growing on less.
 9. A window with a missing reading adds nothing to a total or a rank.
+10. A drive is marked `new` when, and only when, it has moved up since the report for one day earlier: into the flagged table from anywhere else, or into the growing table from neither. If there can be no such report, every ranked drive is new.
+11. With its marks taken off, a report is exactly what it would be without them.
 
 ## Other rules
 - `--growing` is read as a 64-bit integer, as `--window` is, so it's refused above 9,223,372,036,854,775,807. No total can come near that.
