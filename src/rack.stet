@@ -4,7 +4,7 @@ import grants
 import io
 import system
 import tasks
-import ./index { Index, Indexes, NotBuilt }
+import ./index { Counts, Index, Indexes, NotBuilt }
 import ./report { Report, Survey, Surveyed, Unreadable }
 import ./trend { Period }
 
@@ -244,15 +244,23 @@ fn read_survey(index: Index, period: Period, is_torn: Bool) -> Survey {
   // A total never has more sectors than the drive lost in the period.
   claim if succeeds { trend.total(period, result.windows) <= result.whole.growth }
 
-  [a, b, c, d] = period.windows()
-  counts = index.count([a, b, c, d, period.whole()])
+  (windows, whole) = count_period(index, period)
   Survey {
-    windows: [counts[0], counts[1], counts[2], counts[3]],
-    whole: counts[4],
+    windows,
+    earlier_windows: period.day_earlier().map(earlier => count_period(index, earlier).0),
+    whole,
     last_gap: index.last_gap(period.whole()),
     last_damaged_line: index.last_damaged_line(),
     is_torn,
   }
+}
+
+// Returns the counts for the period's windows, and for its whole. They're asked for together, so
+// that they're checked against each other.
+fn count_period(index: Index, period: Period) -> ([Counts; trend.window_count], Counts) {
+  [a, b, c, d] = period.windows()
+  counts = index.count([a, b, c, d, period.whole()])
+  ([counts[0], counts[1], counts[2], counts[3]], counts[4])
 }
 
 // Leaves out a torn last line. Even one that looks complete may have lost some digits.

@@ -78,9 +78,12 @@ fn two_drives() -> FakeDisk {
 
 with Fs, Disk, FileInfo, FileControl = two_drives(), Log = FakeLog.new()
 
+fn days_through(last: Str) -> Period {
+  Period.ending(Date.parse(last) else panic("the date is valid"), 1)
+}
+
 fn report_text(edit rack: Rack) -> Text {
-  period = Period.ending(Date.parse("2027-03-01") else panic("the date is valid"), 1)
-  rack.report(grants.readable("testdata/rack"), period).text(threshold: 10)
+  rack.report(grants.readable("testdata/rack"), days_through("2027-03-01")).text(threshold: 10)
 }
 
 fn report_despite(edit rack: Rack, faults: List<Fault>) -> Text {
@@ -137,6 +140,16 @@ test "a library that keeps crashing gives no report, until it works again" {
   fault = Fault.crashes(each(Call.open, Call.count, Call.last_gap, Call.last_damaged_line))
   expect report_despite(edit rack, List.filled(4, fault)) fails KeepsCrashing { name: "rising" }
   expect report_text(edit rack) == fresh_report()
+}
+
+test "a survey has the counts that the report for one day earlier is made from" {
+  var rack = Rack.new("testdata/rack")
+  grant = grants.readable("testdata/rack")
+  today = rack.report(grant, days_through("2027-03-01"))
+  earlier = rack.report(grant, days_through("2027-02-28"))
+  for at in 0..2 {
+    expect today.surveyed[at].survey.earlier_windows == earlier.surveyed[at].survey.windows
+  }
 }
 
 test "an index is kept while its drive is there, and no longer" {

@@ -7,6 +7,7 @@ import ./trend { Period, Threshold, Verdict, window_count }
 // What one drive's index says about a period, and how the history that it was built from ends.
 pub data Survey {
   windows: [Counts; window_count],
+  earlier_windows: [Counts; window_count]?,  // those of `period.day_earlier()`, if there is one
   whole: Counts,
   last_gap: Span?,
   last_damaged_line: Size?,

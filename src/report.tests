@@ -8,7 +8,14 @@ fn drive(name: Str, growth: [Size; 4]) -> Surveyed {
   whole = Counts { readings: 29, growth: growth.sum(), earliest: 100, latest: 100 }
   Surveyed {
     name,
-    survey: Survey { windows, whole, last_gap: none, last_damaged_line: none, is_torn: false },
+    survey: Survey {
+      windows,
+      earlier_windows: windows,
+      whole,
+      last_gap: none,
+      last_damaged_line: none,
+      is_torn: false,
+    },
   }
 }
 

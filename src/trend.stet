@@ -25,6 +25,12 @@ pub fn Period.ending(last: Date, window_days: WindowDays) -> Period {
   Period { last_day, window_days }
 }
 
+// Returns the period of the report for one day earlier, unless it would begin before the year 0.
+pub fn Period.day_earlier(self) -> Period? {
+  if @whole().first == earliest_day { return none }
+  Period { last_day: @last_day - 1, window_days: @window_days }
+}
+
 // Returns the windows, oldest first. A day's growth is measured from the day before, so each span
 // begins on the day that the one before it ends.
 pub fn Period.windows(self) -> [Span; window_count] {

@@ -20,6 +20,12 @@ test "windows that don't fit in the calendar are refused" {
   expect Period.ending(date("9999-12-31"), Int.max_value()) fails TooLong {}
 }
 
+test "a day earlier, the windows are as long, unless they no longer fit in the calendar" {
+  expect weeks().day_earlier() == Period.ending(date("2027-01-28"), 7)
+  expect Period.ending(date("0000-01-10"), 2).day_earlier() == Period.ending(date("0000-01-09"), 2)
+  expect Period.ending(date("0000-01-09"), 2).day_earlier() is none
+}
+
 test "three rises are flagged" {
   expect verdict(weeks(), complete_weeks([0, 1, 2, 3])) == :accelerating
   expect verdict(weeks(), complete_weeks([5, 6, 20, 21])) == :accelerating

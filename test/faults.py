@@ -21,8 +21,8 @@ GROWTH_OFF_BY_ONE, READINGS_OFF_BY_ONE, WRONG_LATEST = "+-", "><", "l"
 WRONG_EARLIEST, GAP_OUTSIDE_SPAN = "eo"
 
 # The first drive is opened and updated. Then come the counts for four windows and for the whole,
-# and the last gap.
-FIRST_WINDOW, WHOLE, LAST_GAP = 2, 6, 7
+# the same for one day earlier, and the last gap.
+FIRST_WINDOWS, LAST_GAP = [2, 7], 12
 
 
 def build_faulty_program():
@@ -36,11 +36,13 @@ def build_faulty_program():
 
 def fill_rack():
     os.mkdir("rack")
-    drives = {"a": [10, 11, 13, 16, 20], "b": [0, 0, 1, 3, 9], "c": [1, 2, 3, 4], "d": [0, 20, 40, 60]}
+    drives = {"a": [10, 12, 15, 19, 24], "b": [0, 0, 1, 3, 9], "c": [1, 2, 3, 4], "d": [0, 20, 40, 60]}
     for name, counts in drives.items():
         lines = [f"2027-01-0{day} reallocated={count}\n" for day, count in enumerate(counts, 1)]
         torn = "2027-01-05 reallocated=7" if name in "bd" else ""
         pathlib.Path(f"rack/{name}.history").write_text("".join(lines) + torn)
+    with open("rack/a.history", "a") as file:  # With this, it was flagged a day earlier too.
+        file.write("2026-12-31 reallocated=9\n")
     os.mkfifo(FAULTS)
 
 
@@ -63,7 +65,7 @@ def check_kill_in_each_call():
     """That includes the calls that open and close an index, and those of a rebuild."""
     _, left = report_despite(WORKS * 1000)
     calls = 1000 - left
-    assert calls >= 4 * 9, calls
+    assert calls >= 4 * 14, calls
     for call in range(calls):
         check_same_report(WORKS * call + KILLED, "killed by signal 9")
 
@@ -94,12 +96,14 @@ def check_watcher_outlasts_kills():
 
 
 def check_wrong_counts():
-    for lie in NO_GROWTH + ONE_READING + WRONG_EARLIEST + WRONG_LATEST:
-        check_same_report(WORKS * WHOLE + lie, GUARD_FIRED)
-    for call in range(FIRST_WINDOW, WHOLE + 1):
-        for lie in GROWTH_OFF_BY_ONE + READINGS_OFF_BY_ONE:
-            check_same_report(WORKS * call + lie, GUARD_FIRED)
-    check_same_report(WORKS * FIRST_WINDOW + NEGATIVE_GROWTH, "crashed on a")
+    for first_window in FIRST_WINDOWS:
+        whole = first_window + 4
+        for lie in NO_GROWTH + ONE_READING + WRONG_EARLIEST + WRONG_LATEST:
+            check_same_report(WORKS * whole + lie, GUARD_FIRED)
+        for call in range(first_window, whole + 1):
+            for lie in GROWTH_OFF_BY_ONE + READINGS_OFF_BY_ONE:
+                check_same_report(WORKS * call + lie, GUARD_FIRED)
+        check_same_report(WORKS * first_window + NEGATIVE_GROWTH, "crashed on a")
     check_same_report(WORKS * LAST_GAP + GAP_OUTSIDE_SPAN, GUARD_FIRED)
 
 
