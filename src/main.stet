@@ -2,7 +2,7 @@
 // sector-trend watch FOLDER [--window DAYS] [--growing SECTORS] [--at TIME]
 //
 // Warns of drives whose count of reallocated sectors is growing faster and faster, and shows
-// the others that are losing sectors.
+// the others that are losing sectors. Those that have moved up since the day before are marked.
 import cli
 import grants
 import io

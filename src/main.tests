@@ -31,13 +31,13 @@ test "a report ranks the accelerating drives, and names those that it can't judg
 
     Growth in the 1 day up to each date:
     Rank  Drive  2027-02-25  2027-02-26  2027-02-27  2027-02-28  Count
-       1  fast           +1          +2          +6         +41     50
-       2  slow           +0          +1          +2          +3     16
+       1  fast           +1          +2          +6         +41     50  new
+       2  slow           +0          +1          +2          +3     16  new
 
     Growing but not flagged, in the 1 day up to each date:
     Rank  Drive   2027-02-25  2027-02-26  2027-02-27  2027-02-28  Total  Count
        1  steady         +90         +90         +90         +90   +360    360
-       2  gappy           +1           ?           ?         +41    +42     50
+       2  gappy           +1           ?           ?         +41    +42     50  new
 
     Not judged:
     gappy  4 of 5 readings; last gap 2027-02-26; count went from 0 to 50
@@ -62,7 +62,8 @@ fn report_on(drive: Str, options: Str) -> Text {
 
 test "a reset in the middle of a window doesn't hide the growth around it" with scenarios {
   drive = until_yesterday([50, 50, 51, 52, 53, 56, 0, 2, 5])
-  expect report_on(drive, "--window 2").ends_with("+1          +2          +3          +5      5\n")
+  expect report_on(drive, "--window 2")
+    .ends_with("+1          +2          +3          +5      5  new\n")
 }
 
 test "a torn last line isn't a reading, though it looks like one" with scenarios {
@@ -142,7 +143,7 @@ test "a sudden loss and a steady one are shown, though neither is flagged" with 
 
     Growth in the 7 days up to each date:
     Rank  Drive  2026-12-16  2026-12-23  2026-12-30  2027-01-06  Count
-       1  sda            +0          +1          +2          +4      7
+       1  sda            +0          +1          +2          +4      7  new
 
     Growing but not flagged, in the 7 days up to each date:
     Rank  Drive  2026-12-16  2026-12-23  2026-12-30  2027-01-06  Total  Count
@@ -171,7 +172,7 @@ test "a total of 10 is shown and 9 isn't, and growth before the windows doesn't 
     Growing but not flagged, in the 1 day up to each date:
     Rank  Drive     2027-01-03  2027-01-04  2027-01-05  2027-01-06  Total  Count
        1  eleven            +0          +0         +11          +0    +11    111
-       2  also-ten          +3          +3          +2          +2    +10     10
+       2  also-ten          +3          +3          +2          +2    +10     10  new
        3  ten              +10          +0          +0          +0    +10     15
 
     """
@@ -272,7 +273,7 @@ test "with no growing drive, the report doesn't mention any" with scenarios {
 
     Growth in the 1 day up to each date:
     Rank  Drive   2027-01-03  2027-01-04  2027-01-05  2027-01-06  Count
-       1  rising          +1          +2          +3          +5     21
+       1  rising          +1          +2          +3          +5     21  new
 
     Not judged:
     gap  4 of 5 readings; last gap 2027-01-04; count went from 0 to 5000
@@ -294,12 +295,12 @@ test "flagged, growing, unjudged and unreadable drives each keep their place" wi
 
     Growth in the 1 day up to each date:
     Rank  Drive  2027-01-03  2027-01-04  2027-01-05  2027-01-06  Count
-       1  fast         +100        +200        +300        +400   1000
+       1  fast         +100        +200        +300        +400   1000  new
 
     Growing but not flagged, in the 1 day up to each date:
     Rank  Drive  2027-01-03  2027-01-04  2027-01-05  2027-01-06  Total  Count
        1  zz              ?          +1          +2          +4     +7      8
-       2  slow           +0          +0          +0          +1     +1      4
+       2  slow           +0          +0          +0          +1     +1      4  new
 
     Not judged:
     zz  4 of 5 readings; last gap 2027-01-02; count went from 1 to 8

@@ -70,7 +70,7 @@ FaultyLibrary is Indexes {
 fn two_drives() -> FakeDisk {
   var disk = FakeDisk.new()
   disk.files["testdata/rack/rising.history"] =
-    copy history("2027-03-01", [10, 11, 13, 16, 21]).bytes
+    copy history("2027-03-01", [10, 10, 11, 13, 16, 21]).bytes
   disk.files["testdata/rack/torn.history"] =
     concat([history("2027-03-01", [0, 1, 3, 6, 10]), "2027-03"])
   disk
@@ -100,7 +100,7 @@ const all_faults: List<Fault> = Call.all.map(call => Fault.crashes(call)) + [Fau
 
 test "crashes in any of the library's calls don't change a report, or the next one" {
   expected = fresh_report()
-  expect expected.contains("2 of 2 drives flagged")
+  expect expected.contains("2 of 2 drives flagged") and expected.count("  new\n") == 1
 
   var rack = Rack.new("testdata/rack")
   if each(false, true) { _ = report_text(edit rack) }

@@ -22,6 +22,10 @@ fn Surveyed.verdict(self, period: Period) -> Verdict { trend.verdict(period, @su
 fn Surveyed.total(self, period: Period) -> Int { trend.total(period, @survey.windows) }
 fn Surveyed.latest_growth(self) -> Size { @survey.windows[window_count - 1].growth }
 
+fn Surveyed.is_new(self, period: Period, threshold: Threshold) -> Bool {
+  trend.is_new(period, @survey.windows, @survey.earlier_windows, threshold)
+}
+
 // Returns the flagged drives, with the fastest growth first. Ties go by name.
 fn warnings(period: Period, drives: [Surveyed]) -> List<Surveyed> {
   claim is_permutation(
@@ -80,14 +84,27 @@ pub fn Report.text(self, threshold: Threshold) -> Text {
   // No table is left out, unless it has no drives.
   claim if not warnings(@period, @surveyed).is_empty() {
     result.contains(
-      unicode.format_table(warning_rows(@period, warnings(@period, @surveyed)), warning_columns)
+      unicode.format_table(
+        with_marks(
+          warning_rows(@period, warnings(@period, @surveyed)),
+          @period,
+          warnings(@period, @surveyed),
+          threshold,
+        ),
+        warning_columns,
+      )
     )
   }
 
   claim if not growing_drives(@period, @surveyed, threshold).is_empty() {
     result.contains(
       unicode.format_table(
-        growing_rows(@period, growing_drives(@period, @surveyed, threshold)),
+        with_marks(
+          growing_rows(@period, growing_drives(@period, @surveyed, threshold)),
+          @period,
+          growing_drives(@period, @surveyed, threshold),
+          threshold,
+        ),
         growing_columns,
       )
     )
@@ -108,12 +125,14 @@ pub fn Report.text(self, threshold: Threshold) -> Text {
   days = @period.window_days.with_noun("day", "days")
   if not flagged.is_empty() {
     text.add("\nGrowth in the {days} up to each date:\n")
-    text.add(unicode.format_table(warning_rows(@period, flagged), warning_columns))
+    rows = with_marks(warning_rows(@period, flagged), @period, flagged, threshold)
+    text.add(unicode.format_table(rows, warning_columns))
   }
 
   if not growing.is_empty() {
     text.add("\nGrowing but not flagged, in the {days} up to each date:\n")
-    text.add(unicode.format_table(growing_rows(@period, growing), growing_columns))
+    rows = with_marks(growing_rows(@period, growing), @period, growing, threshold)
+    text.add(unicode.format_table(rows, growing_columns))
   }
 
   unjudged = @unjudged_rows()
@@ -199,6 +218,23 @@ fn growing_rows(period: Period, growing: [Surveyed]) -> List<List<Text>> {
     // A growing drive has a reading in the period, so this is its last by the period's end.
     row.push("{drive.survey.whole.latest}")
     rows.push(row)
+  }
+
+  rows
+}
+
+// Ends each new drive's row with a mark. `rows` has a heading, and then a row for each drive. The
+// others get no cell for it, so that they aren't padded.
+fn with_marks(
+  take rows: List<List<Text>>,
+  period: Period,
+  drives: [Surveyed],
+  threshold: Threshold,
+) -> List<List<Text>> {
+  require rows.size == drives.size + 1
+
+  for position, drive in drives {
+    if drive.is_new(period, threshold) { rows[position + 1].push("new") }
   }
 
   rows

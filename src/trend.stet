@@ -98,6 +98,25 @@ pub fn is_growing(period: Period, windows: [Counts; window_count], threshold: Th
   verdict(period, windows) != :accelerating and total(period, windows) >= threshold
 }
 
+// Whether a drive has moved up into the flagged table or the growing one since the report for one
+// day earlier. `earlier` has that report's windows, which are as long as the period's.
+pub fn is_new(
+  period: Period,
+  windows: [Counts; window_count],
+  earlier: [Counts; window_count]?,
+  threshold: Threshold,
+) -> Bool {
+  was = earlier.map(counts => standing(period, counts, threshold)) else Standing.unranked
+  Int(standing(period, windows, threshold)) > Int(was)
+}
+
+type Standing = unranked | growing | flagged  // from the lowest up
+
+fn standing(period: Period, windows: [Counts; window_count], threshold: Threshold) -> Standing {
+  if verdict(period, windows) == :accelerating { return :flagged }
+  if is_growing(period, windows, threshold) { :growing } else { :unranked }
+}
+
 // Whatever a window with a missing reading seems to have grown by, it changes nothing.
 pub proof fn gaps_add_nothing(
   period: Period,

@@ -55,3 +55,22 @@ test "a window that lacks a reading adds nothing to the total" {
   windows[lacking].readings = 7
   expect total(weeks(), windows) == 1111 - 10.pow(lacking)
 }
+
+test "a drive is new if it has moved up into a table, and not if it has stayed or moved down" {
+  flagged = complete_weeks([0, 1, 2, 3])
+  growing = complete_weeks([9, 9, 9, 9])
+  quiet = complete_weeks([0, 0, 0, 9])
+  var unjudged = flagged
+  unjudged[0].readings = 7
+
+  // The last says whether it's new as flagged, as growing and as neither.
+  cases: [([Counts; 4]?, [Bool; 3]); 5] = [
+    (flagged, [false, false, false]),
+    (growing, [true, false, false]),
+    (quiet, [true, true, false]),
+    (unjudged, [true, true, false]),
+    (none, [true, true, false]),
+  ]
+  (earlier, expected) = each(cases)
+  expect [flagged, growing, quiet].map(now => is_new(weeks(), now, earlier, 10)) == expected
+}

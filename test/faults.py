@@ -111,6 +111,7 @@ FAULTY_PROGRAM = build_faulty_program()
 fill_rack()
 EXPECTED = subprocess.run([os.environ["PROGRAM"], *OPTIONS], capture_output=True, text=True).stdout
 assert "2 of 4 drives flagged, 1 growing" in EXPECTED, EXPECTED
+assert "  9  new\n" in EXPECTED and EXPECTED.count("new") == 1, EXPECTED
 assert EXPECTED.endswith(
     "c  4 of 5 readings; last gap 2027-01-05; count went from 1 to 4\n"
     "d  4 of 5 readings; last gap 2027-01-05; count went from 0 to 60; last line is torn\n"

@@ -92,8 +92,8 @@ def check_every_size():
             fits = size <= MAX_BYTES
             options = ["--window", "1", "--through", "2027-01-05"]
             lines, crashes = report("sizes", *options, exit_code=0 if fits else 1)
-            expected = ["1 sized +3 +5 +7 +9 25", "2 small +3 +5 +7 +9 25"] if fits else [
-                "1 small +3 +5 +7 +9 25", "Not judged:", "sized can't be read: it's too large"
+            expected = ["1 sized +3 +5 +7 +9 25 new", "2 small +3 +5 +7 +9 25 new"] if fits else [
+                "1 small +3 +5 +7 +9 25 new", "Not judged:", "sized can't be read: it's too large"
             ]
             assert (lines[3:], crashes) == (expected, fits and ending != b"\n"), (size, ending, lines)
 

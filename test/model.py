@@ -61,6 +61,15 @@ def reasons(counts, damaged, is_torn, days):
     return "; ".join(parts)
 
 
+def judge(counts, days, window, threshold):
+    """Returns each window's growth, their total, and the table that the drive is in, if any."""
+    growth = [window_growth(counts, days[at : at + window + 1]) for at in range(0, 4 * window, window)]
+    total = sum(grown for grown in growth if grown is not None)
+    if None not in growth and growth[0] < growth[1] < growth[2] < growth[3]:
+        return growth, total, "flagged"
+    return growth, total, "growing" if total >= threshold else None
+
+
 def report(folder, last_day, window, threshold=10):
     """Returns the report in the form that `squeeze` gives."""
     days = [last_day - datetime.timedelta(ago) for ago in range(4 * window, -1, -1)]
@@ -70,14 +79,16 @@ def report(folder, last_day, window, threshold=10):
         counts, damaged, is_torn = read_history(path)
         if any(day not in counts for day in days):
             unjudged.append(f"{path.stem} {reasons(counts, damaged, is_torn, days)}")
-        growth = [window_growth(counts, days[at : at + window + 1]) for at in range(0, 4 * window, window)]
-        total = sum(grown for grown in growth if grown is not None)
+        growth, total, table = judge(counts, days, window, threshold)
+        _, _, earlier_table = judge(counts, [day - datetime.timedelta(1) for day in days], window, threshold)
         cells = " ".join("?" if grown is None else f"+{grown}" for grown in growth)
         count = counts.get(max((day for day in counts if day <= last_day), default=None))
-        if None not in growth and growth[0] < growth[1] < growth[2] < growth[3]:
-            flagged.append((-growth[3], path.stem, f"{cells} {count}"))
-        elif total >= threshold:
-            growing.append((-total, path.stem, f"{cells} +{total} {count}"))
+        if table == "flagged":
+            mark = " new" if earlier_table != "flagged" else ""
+            flagged.append((-growth[3], path.stem, f"{cells} {count}{mark}"))
+        elif table == "growing":
+            mark = " new" if earlier_table is None else ""
+            growing.append((-total, path.stem, f"{cells} +{total} {count}{mark}"))
 
     drives = "drive" if len(paths) == 1 else "drives"
     lines = [f"Reallocated sectors through {last_day}: {len(flagged):,} of {len(paths):,} {drives} flagged"]

@@ -27,7 +27,7 @@ Reallocated sectors through 2027-01-05: 1 of 1 drive flagged
 
 Growth in the 1 day up to each date:
 Rank  Drive  2027-01-02  2027-01-03  2027-01-04  2027-01-05  Count
-   1  sda            +0          +1          +2          +3     16
+   1  sda            +0          +1          +2          +3     16  new
 END
 expect_exit 0 report
 diff expected out
