@@ -116,10 +116,12 @@ test "a file that can't be read doesn't hold back the others' warnings" with sce
   })
 }
 
-// Returns a history for the 29 days up to 2027-01-06, which are numbered from 0.
-fn four_weeks(count_on: fn(Int) -> Int?) -> Text {
-  history("2027-01-06", List.filled_by(29, day => count_on(day).map(count => u32(count))))
+// Returns a history for this many days up to 2027-01-06, which are numbered from 0.
+fn daily(days: Size, count_on: fn(Int) -> Int?) -> Text {
+  history("2027-01-06", List.filled_by(days, day => count_on(day).map(count => u32(count))))
 }
+
+fn four_weeks(count_on: fn(Int) -> Int?) -> Text { daily(29, count_on) }
 
 // Checks the whole report on a rack of these files, through 2027-01-06.
 fn expect_report(rack: [(Str, Text)], options: Str, stdout: Text, exit_code: u8 = 0) {
@@ -308,6 +310,167 @@ test "flagged, growing, unjudged and unreadable drives each keep their place" wi
 
     """
   expect_report(rack, "--window 1 --growing 1", expected, exit_code: 1)
+}
+
+test "only the drives that weren't in their table a day earlier are marked" with scenarios {
+  rack: List<(Str, Text)> = [
+    ("sda.history", daily(30, day => [0, 0, 1, 3, 7][(day + 2) / 7])),
+    ("sdb.history", daily(30, day => if day == 29 { 13 } else { [3, 3, 4, 7, 7][(day + 2) / 7] })),
+    ("sdc.history", daily(30, day => 460 + 40 * day)),
+    ("sdd.history", daily(30, day => if day == 29 { 2008 } else { 8 })),
+    ("sde.history", daily(30, _ => 8)),
+  ]
+  expected = """
+    Reallocated sectors through 2027-01-06: 2 of 5 drives flagged, 2 growing
+
+    Growth in the 7 days up to each date:
+    Rank  Drive  2026-12-16  2026-12-23  2026-12-30  2027-01-06  Count
+       1  sdb            +0          +1          +3          +6     13  new
+       2  sda            +0          +1          +2          +4      7
+
+    Growing but not flagged, in the 7 days up to each date:
+    Rank  Drive  2026-12-16  2026-12-23  2026-12-30  2027-01-06  Total  Count
+       1  sdd            +0          +0          +0       +2000  +2000   2008  new
+       2  sdc          +280        +280        +280        +280  +1120   1620
+
+    """
+  expect_report(rack, "", expected)
+}
+
+test "a move from growing to flagged is new, and the move back isn't" with scenarios {
+  rack: List<(Str, Text)> = [
+    ("up.history", history("2027-01-06", [0, 9, 11, 14, 19, 27])),
+    ("down.history", history("2027-01-06", [0, 1, 3, 6, 10, 14])),
+    ("stays.history", history("2027-01-06", [0, 1, 3, 6, 10, 15])),
+    ("steady.history", history("2027-01-06", [0, 5, 10, 15, 20, 25])),
+    ("starts.history", history("2027-01-06", [0, 0, 0, 0, 9, 10])),
+    ("stops.history", history("2027-01-06", [0, 0, 1, 3, 6, 6])),
+    ("small.history", history("2027-01-06", [0, 0, 0, 1, 3, 6])),
+  ]
+  expected = """
+    Reallocated sectors through 2027-01-06: 3 of 7 drives flagged, 3 growing
+
+    Growth in the 1 day up to each date:
+    Rank  Drive  2027-01-03  2027-01-04  2027-01-05  2027-01-06  Count
+       1  up             +2          +3          +5          +8     27  new
+       2  stays          +2          +3          +4          +5     15
+       3  small          +0          +1          +2          +3      6  new
+
+    Growing but not flagged, in the 1 day up to each date:
+    Rank  Drive   2027-01-03  2027-01-04  2027-01-05  2027-01-06  Total  Count
+       1  steady          +5          +5          +5          +5    +20     25
+       2  down            +2          +3          +4          +4    +13     14
+       3  starts          +0          +0          +9          +1    +10     10  new
+
+    """
+  expect_report(rack, "--window 1", expected)
+}
+
+test "a drive that comes back is new again, and one that only grows faster isn't" with scenarios {
+  rack: List<(Str, Text)> = [
+    ("again.history", history("2027-01-06", [0, 0, 0, 1, 1, 1, 3, 6, 6, 6, 10])),
+    ("back.history", history("2027-01-06", [0, 10, 10, 10, 10, 10, 10, 10, 10, 10, 20])),
+    ("leaps.history", history("2027-01-06", [0, 0, 0, 0, 0, 0, 10, 10, 10, 10, 910])),
+  ]
+  expected = """
+    Reallocated sectors through 2027-01-06: 1 of 3 drives flagged, 2 growing
+
+    Growth in the 2 days up to each date:
+    Rank  Drive  2026-12-31  2027-01-02  2027-01-04  2027-01-06  Count
+       1  again          +1          +2          +3          +4     10  new
+
+    Growing but not flagged, in the 2 days up to each date:
+    Rank  Drive  2026-12-31  2027-01-02  2027-01-04  2027-01-06  Total  Count
+       1  leaps          +0         +10          +0        +900   +910    910
+       2  back           +0          +0          +0         +10    +10     20  new
+
+    """
+  expect_report(rack, "--window 2", expected)
+}
+
+test "a newly flagged drive is new even if it wasn't judged, and no reason is marked"
+    with scenarios {
+  rack: List<(Str, Text)> = [
+    ("cleared.history", history("2027-01-06", [7, none, 10, 11, 13, 16, 20])),
+    ("fitted.history", history("2027-01-06", [0, 1, 3, 6, 10])),
+    ("gappy.history", history("2027-01-06", [0, 20, 40, none, 80, 100])),
+    ("resumed.history", history("2027-01-06", [0, 0, 0, none, 50, 70])),
+    ("torn.history", history("2027-01-05", [0, 10, 30, 60, 100]) + "2027-01-06 reallocated=15"),
+  ]
+  expected = """
+    Reallocated sectors through 2027-01-06: 2 of 5 drives flagged, 3 growing
+
+    Growth in the 1 day up to each date:
+    Rank  Drive    2027-01-03  2027-01-04  2027-01-05  2027-01-06  Count
+       1  cleared          +1          +2          +3          +4     20  new
+       2  fitted           +1          +2          +3          +4     10  new
+
+    Growing but not flagged, in the 1 day up to each date:
+    Rank  Drive    2027-01-03  2027-01-04  2027-01-05  2027-01-06  Total  Count
+       1  torn            +20         +30         +40           ?    +90    100
+       2  gappy           +20           ?           ?         +20    +40    100
+       3  resumed          +0           ?           ?         +20    +20     70  new
+
+    Not judged:
+    gappy    4 of 5 readings; last gap 2027-01-04; count went from 20 to 100
+    resumed  4 of 5 readings; last gap 2027-01-04; count went from 0 to 70
+    torn     4 of 5 readings; last gap 2027-01-06; count went from 10 to 100; last line is torn
+
+    """
+  expect_report(rack, "--window 1", expected)
+}
+
+test "the earlier report goes by the same --growing" with scenarios {
+  rack: List<(Str, Text)> = [
+    ("six.history", history("2027-01-06", [0, 0, 0, 6, 6, 12])),
+    ("four.history", history("2027-01-06", [0, 0, 0, 4, 4, 5])),
+    ("was-flagged.history", history("2027-01-06", [0, 0, 1, 3, 6, 6])),
+    ("reset.history", history("2027-01-07", [500, 500, 500, 500, 0, 12, 40])),
+  ]
+  from_ten = """
+    Reallocated sectors through 2027-01-06: 0 of 4 drives flagged, 2 growing
+
+    Growing but not flagged, in the 1 day up to each date:
+    Rank  Drive  2027-01-03  2027-01-04  2027-01-05  2027-01-06  Total  Count
+       1  reset          +0          +0          +0         +12    +12     12  new
+       2  six            +0          +6          +0          +6    +12     12  new
+
+    """
+  expect_report(rack, "--window 1", from_ten)
+
+  from_five = """
+    Reallocated sectors through 2027-01-06: 0 of 4 drives flagged, 4 growing
+
+    Growing but not flagged, in the 1 day up to each date:
+    Rank  Drive        2027-01-03  2027-01-04  2027-01-05  2027-01-06  Total  Count
+       1  reset                +0          +0          +0         +12    +12     12  new
+       2  six                  +0          +6          +0          +6    +12     12
+       3  was-flagged          +1          +2          +3          +0     +6      6
+       4  four                 +0          +4          +0          +1     +5      5  new
+
+    """
+  expect_report(rack, "--window 1 --growing 5", from_five)
+}
+
+test "every ranked drive is new if the earlier windows would begin before the year 0"
+    with scenarios {
+  drive = history("0000-01-05", [0, 20, 40, 60, 80])
+  expected = """
+    Reallocated sectors through 0000-01-05: 0 of 1 drive flagged, 1 growing
+
+    Growing but not flagged, in the 1 day up to each date:
+    Rank  Drive  0000-01-02  0000-01-03  0000-01-04  0000-01-05  Total  Count
+       1  old           +20         +20         +20         +20    +80     80  new
+
+    """
+  with_files([("rack/old.history", drive)], () => {
+    expect run_command("report rack --through 0000-01-05 --window 1")
+      == CommandResult { stdout: expected }
+
+    // A day later there is an earlier report, and the drive is in it.
+    expect run_command("report rack --through 0000-01-06 --window 1").stdout
+      .contains("+60     80\n")
+  })
 }
 
 test "a wrong command line or a missing folder gives no report" with scenarios {
