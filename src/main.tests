@@ -544,6 +544,58 @@ test "for weeks, each morning's report is the one that a fresh run prints" with 
   })
 }
 
+// Returns 2 if a report on one drive flags it, 1 if it lists it as growing, and otherwise 0.
+fn level_in(printed: Str) -> Int {
+  if printed.contains("1 of 1 drive flagged") { return 2 }
+  if printed.contains(", 1 growing") { 1 } else { 0 }
+}
+
+test "while readings come on time, the watcher marks what moved up from its last printed report"
+    with scenarios {
+  flagged_then_quiet: List<u32?> = [0, 0, 0, 1, 3, 6, 10, 14, 19, 19, 19, 19, 19]
+  growing_then_flagged: List<u32?> = [40, 41, none, 41, 42, 44, 47, 51, 56]
+  counts = flagged_then_quiet + growing_then_flagged
+  with_files([("rack/sda.history", "")], () => {
+    watcher = start_command("watch rack --window 1 --at 08:00")
+    wait(1m)
+    var level = 0, marks = 0
+    for day in 1..=counts.size {
+      seen = watcher.stdout().size
+      write_file("rack/sda.history", history("2027-03-{day.zero_pad(2)}", counts[..day]))
+      wait(24h)
+
+      printed = copy watcher.stdout()[seen..]
+      expect printed.contains("  new\n") == (level_in(printed) > level)
+      level = level_in(printed)
+      marks += printed.count("  new\n")
+    }
+
+    expect marks == 3
+  })
+}
+
+// NOTES.md has the open question about this.
+test "after a late or mended reading, the watcher's marks are still a fresh run's" with scenarios {
+  // The drive is flagged on the second morning. By then the first has to be judged differently.
+  cases: [(List<u32?>, List<u32?>, Bool); 2] = [
+    ([0, 0, 1, 3, none], [0, 0, 1, 3, 6, 10], false),
+    ([0, 0, 1, 3, 6], [0, 1, 1, 3, 6, 10], true),
+  ]
+  (at_first, later, is_marked) = each(cases)
+  with_files([("rack/sda.history", until_yesterday(at_first))], () => {
+    watcher = start_command("watch rack --window 1")
+    wait(1m)
+    first = watcher.stdout()
+    expect first.contains("1 of 1 drive flagged") == is_marked
+
+    write_file("rack/sda.history", history("2027-03-01", later))
+    wait(24h)
+    fresh = run_command("report rack --window 1").stdout
+    expect watcher.stdout() == "{first}{fresh}\n"
+    expect fresh.contains("1 of 1 drive flagged") and fresh.contains("  new\n") == is_marked
+  })
+}
+
 test "a morning's report is tried again until the folder can be read" with scenarios {
   with_files([("rack/sda.history", "")], () => {
     watcher = start_command("watch rack --at 09:30")

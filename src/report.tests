@@ -83,3 +83,26 @@ test "a drive that can't be judged is named, with the reason" {
 
     """
 }
+
+table Pace | growth: [Size; 4] {
+  quiet    | [0, 0, 0, 0]
+  steady   | [5, 5, 5, 5]
+  sudden   | [0, 0, 0, 4_000_000_000]
+  rising   | [0, 1, 2, 3]
+}
+
+data Change { name: Text, was: Pace, now: Pace, has_gap: Bool }
+
+test "a mark changes nothing else in a report, whatever the names" (changes: List<Change>) {
+  var unmarked = Report { period: weeks() }, marked = Report { period: weeks() }
+  for change in changes {
+    var listed = drive(change.name, change.now.growth)
+    if change.has_gap { listed.survey.windows[0].readings = 7 }
+    listed.survey.earlier_windows = listed.survey.windows
+    unmarked.surveyed.push(listed)
+    listed.survey.earlier_windows = drive("", change.was.growth).survey.windows
+    marked.surveyed.push(listed)
+  }
+
+  expect marked.text(10).replace("  new\n", "\n") == unmarked.text(10)
+}
