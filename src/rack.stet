@@ -103,6 +103,7 @@ fn drive_name(file_name: Str) -> Text? {
 
 fn Rack.survey_drive(edit self, grant: grants.Readable, name: Str, period: Period) -> Survey {
   claim if succeeds { is_answer_for(period, result) }
+  claim if succeeds { has_earlier_answer(period, result) }
 
   // No crash or error of the library makes a drive count as unreadable.
   claim if fails io.Error(_) { io.read failed _ }
@@ -228,8 +229,24 @@ spec fn is_answer_for(period: Period, survey: Survey) -> Bool {
   }
 }
 
+// Whether one answer gave the earlier counts, for the windows of the report for one day earlier.
+// They're only missing if there's no such report.
+spec fn has_earlier_answer(period: Period, survey: Survey) -> Bool {
+  if period.day_earlier() is some(earlier) {
+    survey.earlier_windows is some(windows)
+      and any Indexes.count(_, spans) returned counts {
+        spans.size == 5 and counts.size == 5 and every i in 0..trend.window_count {
+          spans[i] == earlier.windows()[i] and counts[i] == windows[i]
+        }
+      }
+  } else {
+    survey.earlier_windows is none
+  }
+}
+
 fn read_survey(index: Index, period: Period, is_torn: Bool) -> Survey {
   claim if succeeds { is_answer_for(period, result) }
+  claim if succeeds { has_earlier_answer(period, result) }
 
   // A report can't contradict itself, as by "29 of 29 readings" for a drive that isn't judged.
   claim if succeeds {

@@ -80,6 +80,28 @@ pub proof fn ranked_once(
   }
 }
 
+// A drive is new exactly if it has moved up from the tables of the report for one day earlier, in
+// which it's `earlier`.
+pub proof fn new_if_moved_up(
+  report: Report,
+  drive: Surveyed,
+  earlier_report: Report,
+  earlier: Surveyed,
+  threshold: Threshold,
+) {
+  require report.surveyed.has(drive) and earlier_report.surveyed.has(earlier)
+  require report.period.day_earlier() == earlier_report.period
+  require drive.survey.earlier_windows == earlier.survey.windows
+
+  spec is_flagged = warnings(report.period, report.surveyed).has(drive)
+  spec is_growing = growing_drives(report.period, report.surveyed, threshold).has(drive)
+  spec was_flagged = warnings(earlier_report.period, earlier_report.surveyed).has(earlier)
+  spec was_growing =
+    growing_drives(earlier_report.period, earlier_report.surveyed, threshold).has(earlier)
+  claim drive.is_new(report.period, threshold)
+    == ((is_flagged and not was_flagged) or (is_growing and not was_flagged and not was_growing))
+}
+
 pub fn Report.text(self, threshold: Threshold) -> Text {
   // No table is left out, unless it has no drives.
   claim if not warnings(@period, @surveyed).is_empty() {
@@ -232,6 +254,16 @@ fn with_marks(
   threshold: Threshold,
 ) -> List<List<Text>> {
   require rows.size == drives.size + 1
+
+  // Nothing else is added or changed.
+  claim result.size == (old rows).size and result[0] == (old rows)[0]
+  claim every i in 0..drives.size {
+    if drives[i].is_new(period, threshold) {
+      result[i + 1] == (old rows)[i + 1] + ["new"]
+    } else {
+      result[i + 1] == (old rows)[i + 1]
+    }
+  }
 
   for position, drive in drives {
     if drive.is_new(period, threshold) { rows[position + 1].push("new") }

@@ -27,6 +27,11 @@ pub fn Period.ending(last: Date, window_days: WindowDays) -> Period {
 
 // Returns the period of the report for one day earlier, unless it would begin before the year 0.
 pub fn Period.day_earlier(self) -> Period? {
+  claim (result is none) == (@windows()[0].first - 1 < earliest_day)
+  claim if result is some(earlier) {
+    earlier.last_day == @last_day - 1 and earlier.window_days == @window_days
+  }
+
   if @whole().first == earliest_day { return none }
   Period { last_day: @last_day - 1, window_days: @window_days }
 }
@@ -106,6 +111,17 @@ pub fn is_new(
   earlier: [Counts; window_count]?,
   threshold: Threshold,
 ) -> Bool {
+  // With no earlier report, every ranked drive is new.
+  claim if earlier is none {
+    result == (verdict(period, windows) == :accelerating or is_growing(period, windows, threshold))
+  }
+
+  // Nobody is told again about a drive that was flagged already, or that's just as it was.
+  claim if earlier is some(counts)
+      and (verdict(period, counts) == :accelerating or counts == windows) {
+    not result
+  }
+
   was = earlier.map(counts => standing(period, counts, threshold)) else Standing.unranked
   Int(standing(period, windows, threshold)) > Int(was)
 }
