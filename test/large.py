@@ -36,6 +36,12 @@ def check_large_rack():
     assert [line.split()[1] for line in flagged] == [f"sd{n:03}" for n in range(0, 1000, 7)]
     assert [line.split()[1] for line in growing] == [f"sd{n:03}" for n in range(1000) if n % 7]
     assert crashes == 100, crashes
+    assert not any(line.endswith("new") for line in lines)
+
+    # On the first day that they can be judged, the flagged ones are new. The rest were growing.
+    lines, _ = report("rack", "--through", str(days[28]))
+    assert lines[0].endswith(": 143 of 1,000 drives flagged, 857 growing"), lines[0]
+    assert [line for line in lines if line.endswith(" new")] == lines[3 : 3 + 143]
 
 
 def check_large_rack_with_gaps():
