@@ -1,5 +1,27 @@
 # Reviews
 
+## 2027-01-07, second review, at a43947e
+**No bug found.** This looked where the review below didn't, on a release build. That review's five gaps are still open.
+
+### For the owner to decide
+Worst first. None breaks SPEC.md, README.md or NOTES.md, but each could hurt a user. All but the second were seen with `--window 1`.
+
+1. **An empty folder reads as good news.** A watcher had a flagged drive, and its folder was empty at the morning, as a mount point is when its disk has gone. It printed `0 of 0 drives flagged`. The files were back seconds later, but that counted as the morning's report, so it didn't try again as it does for a missing folder. `report` prints the same line, and exits with 0.
+2. **One false reading of 0 counts as losing every sector again.** A drive whose four weeks grew by 0, 1, 2 and 0 read 1003, 0, 1003 in the last. It was flagged with +1003, and marked `new`. That's the rule for resets, but a collector that writes 0 when it can't reach a drive would set it off, and the row doesn't show that there was a drop.
+3. **A field that holds a date stops a drive from being judged.** README.md forbids one. With `last_test=2026-12-01` on each line, an accelerating drive had `0 of 5 readings; line 5 is damaged`, which doesn't say what's wrong with the line.
+4. **A history that's linked from another folder is never judged,** as NOTES.md says. Its row says `access is denied`, even to root, which suggests that the file's permissions are at fault.
+5. **Crashes can stall a report if standard error isn't read.** Each logs about 400 bytes. With it sent to a pipe that nobody read, 200 torn drives out of 500 gave no report in 60 s, and otherwise took 2 s. A watcher logs each torn file again every morning.
+6. **A report that's due just before midnight can skip a day, and its marks with it.** With `--at 23:00`, where the clocks jump from 23:00 to midnight, as they do in Nuuk, it came after midnight and so ended a day later. `--at 23:59:59.999` did the same on an ordinary night.
+
+### What was tried, and held
+- 300 random racks, of up to 2,500 drives and with odd names, against a build from before the marks (ad8c3ec). With their 736 marks taken off, all were the same byte for byte.
+- 6,898 histories with two torn lines in a row, cut at every pair of places, with and without zero bytes between. None gave a false reading.
+- Over 1,000 reports on up to 5,000 drives, on ext4 and tmpfs, while the files were being replaced by renames. None changed. A file that was caught empty while being rewritten in place was named as not judged.
+- Folders reached through `link/..`, an open descriptor, a path of 3,800 bytes, or a name that could be taken for a neighbor's. Files and folders that can't be read or searched.
+- A torn line with signals ignored or blocked, standard error closed, full or broken, no environment, one processor or a deleted working folder, and with the program moved or reached by a link.
+- 34 watchers whose folder's parent was relinked or renamed, whose files became links, or that got a signal that they were started to ignore. Each next report matched a fresh run's over the same files. Those whose working folder was deleted, or whose out/ was moved before a crash, logged an error instead.
+- 26 forms of TZ, each of which agreed with `date` or was refused. Real watchers at midnight, and through skipped and repeated hours. A reader that left a long report unread for two minutes got all of it.
+
 ## 2027-01-07, at 54cff47
 **No bug found.** The gaps below are all named in README.md or NOTES.md, and each could hurt a user.
 
