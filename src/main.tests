@@ -494,6 +494,33 @@ test "a wrong command line or a missing folder gives no report" with scenarios {
   })
 }
 
+test "a folder with no history gets no report, from either command" with scenarios {
+  drive = history("2027-01-06", [1, 2, 4, 7, 11])
+  strays: [(Str, [u8]); 4] = [
+    ("rack/sda.log", drive),
+    ("rack/old/sdb.history", drive),
+    ("rack/.history", drive),
+    ("rack/notes.txt", "The disk isn't mounted.\n"),
+  ]
+  arguments = each("report rack --through 2027-01-06 --window 1", "watch rack")
+  with_files(strays, () => {
+    ended = run_command(arguments)
+    expect ended.exit_code == 2 and ended.stdout == ""
+    expect ended.stderr.contains("the folder has no history files")
+  })
+}
+
+test "one history is enough for a report, even if it's empty or can't be read" with scenarios {
+  heading = "Reallocated sectors through 2027-01-06: 0 of 1 drive flagged\n\nNot judged:\n"
+  expect_report([("sda.history", "")], "--window 1", "{heading}sda  0 of 5 readings\n")
+  expect_report(
+    [("sda.history/stray.txt", "")],
+    "--window 1",
+    "{heading}sda  can't be read: it's a folder\n",
+    exit_code: 1,
+  )
+}
+
 fn report_count(watcher: HostProcess) -> Int { watcher.stdout().count("Reallocated sectors") }
 
 test "the watcher reports at its start, and then once each morning" with scenarios {
@@ -606,6 +633,25 @@ test "a morning's report is tried again until the folder can be read" with scena
     main_host().edit_disk(disk => disk.denied.clear())
     wait(5m)
     expect report_count(watcher) == 2
+  })
+}
+
+test "a morning's report is tried again until the folder's histories are back" with scenarios {
+  drive = until_yesterday([0, 0, 1, 3, 6])
+  with_files([("rack/sda.history", drive)], () => {
+    watcher = start_command("watch rack --window 1 --at 09:30")
+    wait(1m)
+    first = watcher.stdout()
+    expect first.contains("1 of 1 drive flagged")
+
+    remove_file("rack/sda.history")
+    wait(31m + 30s)
+    expect watcher.stdout() == first
+    expect watcher.stderr().count("the folder has no history files; trying again in 1m") == 3
+
+    write_file("rack/sda.history", drive)
+    wait(1m)
+    expect watcher.stdout() == "{first}{first}"
   })
 }
 
