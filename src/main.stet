@@ -65,6 +65,9 @@ claim never uses Indexes.rebuild except [rack.rebuild]
 claim before Indexes.update(_, max_bytes) { max_bytes == 256 << 20 }
 claim before io.read(_, max_bytes) inside rack.Rack.report { max_bytes == 256 << 20 }
 
+// No report is worded on no drives, since it would read as good news.
+claim before Report.text(made, _) { made.surveyed.size + made.unreadable.size > 0 }
+
 // How often the watcher retries a report, and sees whether the clock or its zone has been set.
 const check_interval = 1m
 
