@@ -17,6 +17,7 @@ That gives the ticket's marks whenever the watcher's last report was for one day
 9. A window with a missing reading adds nothing to a total or a rank.
 10. A drive is marked `new` when, and only when, it has moved up since the report for one day earlier: into the flagged table from anywhere else, or into the growing table from neither. If there can be no such report, every ranked drive is new.
 11. With its marks taken off, a report is exactly what it would be without them.
+12. No report is made on no drives.
 
 ## Other rules
 - `--growing` is read as a 64-bit integer, as `--window` is, so it's refused above 9,223,372,036,854,775,807. No total can come near that.
@@ -24,5 +25,5 @@ That gives the ticket's marks whenever the watcher's last report was for one day
 - A line is damaged, and skipped, if its date doesn't exist, if it has a zero byte, or unless it has exactly one count from 0 to 4,294,967,295. Blank lines are ignored.
 - A field that comes before the count damages its line even by ending with an impossible date, such as 0000-00-00, since the count could then be another line's.
 - A history file may be a link, but not one that leads out of the folder.
-- If a morning's report can't be made, the watcher says why and tries again each minute. It exits with 2 if it can't list the folder at its start, or can't write its output.
+- If a morning's report can't be made, the watcher says why and tries again each minute. It exits with 2 if it can't write its output, or if its very first try can't list the folder or finds no history there.
 - If the clock is set to another day, the time zone is changed, or the machine sleeps through a morning, the watcher prints one report for the day that it now is. If the zone can no longer be read, it says so and keeps to the last one.

@@ -107,19 +107,20 @@ fn watch(folder: Path, window_days: trend.WindowDays, threshold: Threshold, at: 
   claim never (fails rack.KeepsCrashing(_))
 
   var schedule = Mornings { local: zone.local(system.time_zone()), at }
-  var drives = Rack.new(folder), reported: Moment? = none
+  var drives = Rack.new(folder), reported: Moment? = none, is_starting = true
   loop {
     now = Clock.now()
     (this_morning, next_morning) = schedule.around(now)
     if reported != this_morning {
       period = Period.ending(yesterday(schedule.local, now), window_days)
       made: Report? = drives.report(grants.readable(folder), period) catch e {
-        // A folder that can't be read at the start is probably the wrong one.
-        if reported is none and e is io.Error(_) { fail e }
+        // A folder that can't be read at the start, or has no histories, is probably the wrong one.
+        if is_starting and e is io.Error(_) | rack.NoHistories(_) { fail e }
         Log.line("sector-trend: {e}; trying again in {check_interval}")
         none
       }
 
+      is_starting = false
       if made is some(report) {
         io.write_stdout("{report.text(threshold)}\n")
         reported = this_morning

@@ -550,7 +550,7 @@ test "both commands show a drive that lost 10 sectors, or as many as --growing s
 }
 
 test "for weeks, each morning's report is the one that a fresh run prints" with scenarios {
-  with_files([("rack/notes.txt", "")], () => {
+  with_files([("rack/sda.history", "")], () => {
     watcher = start_command("watch rack --window 2 --at 08:00")
     var counts = List<u32?>(), expected = ""
     for day in 0..21 {
@@ -647,7 +647,7 @@ test "a morning's report is tried again until the folder's histories are back" w
     remove_file("rack/sda.history")
     wait(31m + 30s)
     expect watcher.stdout() == first
-    expect watcher.stderr().count("the folder has no history files; trying again in 1m") == 3
+    expect watcher.stderr().count("the folder has no history files; trying again in 60s") == 3
 
     write_file("rack/sda.history", drive)
     wait(1m)

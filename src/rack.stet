@@ -16,6 +16,13 @@ const max_history_bytes = 256 << 20
 // One rebuild gets past a torn line. The others are for a library that's killed meanwhile.
 const max_rebuilds = 3
 
+// There's no report, since one on no drives would read as good news.
+pub data NoHistories {}
+
+pub NoHistories is Shown {
+  fn text(self) -> LogLine { "the folder has no history files" }
+}
+
 // There's no report, since one that left this drive out would have been changed by a crash.
 pub data KeepsCrashing { name: Text }
 
@@ -33,6 +40,12 @@ pub fn Rack.new(folder: Path) -> Rack { Rack { folder, indexes: Map() } }
 // parameter since a grant can't be kept in a record.
 pub fn Rack.report(edit self, grant: grants.Readable, period: Period) -> Report {
   claim if succeeds { result.period == period }
+
+  // One history is enough for a report, whatever it holds.
+  claim if succeeds { result.surveyed.size + result.unreadable.size > 0 }
+  claim if fails NoHistories(_) {
+    any drive_names(_) returned names { names.is_empty() }
+  }
 
   // Each history file's drive is in the report once, and nothing else is.
   claim if succeeds {
@@ -58,6 +71,8 @@ pub fn Rack.report(edit self, grant: grants.Readable, period: Period) -> Report 
   claim never uses files except [io.list_names, io.read, Indexes]
 
   names = drive_names(@folder)
+  if names.is_empty() { fail NoHistories {} }
+
   present = Set.of(names)
   @indexes.retain((name, _) => present.has(name))
 

@@ -19,9 +19,9 @@ fn drive(name: Str, growth: [Size; 4]) -> Surveyed {
   }
 }
 
-test "an empty rack gets just the heading" {
-  expect Report { period: weeks() }.text(10)
-    == "Reallocated sectors through 2027-01-29: 0 of 0 drives flagged\n"
+test "a quiet rack gets just the heading" {
+  expect Report { period: weeks(), surveyed: [drive("sda", [0, 0, 0, 0])] }.text(10)
+    == "Reallocated sectors through 2027-01-29: 0 of 1 drive flagged\n"
 }
 
 test "flagged drives are ranked by their latest growth, and ties go by name" {

@@ -95,6 +95,28 @@ def check_watcher_outlasts_kills():
     assert "keeps crashing on a, so there's no report; trying again" in logged, logged
 
 
+def check_watcher_outlasts_kills_and_empty_folder():
+    """It has made no report when the morning finds the folder empty, but it's past its start."""
+    morning = datetime.datetime.now(datetime.timezone.utc) + datetime.timedelta(seconds=5)
+    command = [FAULTY_PROGRAM, "watch", "rack", "--at", f"{morning:%H:%M:%S}"]
+    histories = list(pathlib.Path("rack").glob("*.history"))
+    with open(FAULTS, "r+b", buffering=0) as pipe:
+        pipe.write(KILLED.encode() * 4)
+        watcher = subprocess.Popen(command, stderr=subprocess.PIPE, text=True, env={"TZ": "UTC0"})
+        deadline = threading.Timer(90, watcher.kill)
+        deadline.start()
+        next(line for line in watcher.stderr if "keeps crashing on a" in line)
+        for path in histories:
+            path.rename(path.with_suffix(".away"))
+        logged = watcher.stderr.readline()
+        deadline.cancel()
+        watcher.terminate()
+        watcher.wait()
+    for path in histories:
+        path.with_suffix(".away").rename(path)
+    assert "the folder has no history files; trying again" in logged, logged
+
+
 def check_wrong_counts():
     for first_window in FIRST_WINDOWS:
         whole = first_window + 4
@@ -119,4 +141,5 @@ assert EXPECTED.endswith(
 check_kill_in_each_call()
 check_kills_in_a_row()
 check_watcher_outlasts_kills()
+check_watcher_outlasts_kills_and_empty_folder()
 check_wrong_counts()

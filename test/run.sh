@@ -72,5 +72,12 @@ expect_text out "huge  can't be read"
 expect_exit 2 "$PROGRAM" report missing
 expect_text err 'no such file or folder'
 
+mkdir empty
+for command in report watch; do
+  expect_exit 2 timeout 60 "$PROGRAM" "$command" empty
+  diff /dev/null out
+  expect_text err 'the folder has no history files'
+done
+
 expect_exit 0 "$PROGRAM" --help
 expect_text out usage
