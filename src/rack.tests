@@ -135,6 +135,44 @@ test "a crash doesn't make a line torn, or hide one that is" {
   expect not report_text(edit rack).contains("last line is torn")
 }
 
+// With so few counts, generated readings often tie.
+type FewSectors = u32 where it <= 3
+
+// These run from two days before a report through 2027-03-01 until one day after it.
+data Readings { counts: [FewSectors?; 8], is_torn: Bool }
+
+fn plain_drop_row(name: Str, readings: Readings) -> Text {
+  var row = "", previous: u32? = none
+  for at, date in ["02-25", "02-26", "02-27", "02-28", "03-01"] {
+    count = readings.counts[at + 2] else continue
+    if previous is some(higher) and count < higher {
+      row = "{name}  from {higher} to {count} on 2027-{date}\n"
+    }
+
+    previous = count
+  }
+
+  row
+}
+
+test "a drive is listed exactly when its count dropped, whichever call crashes" (
+  drives: [Readings; 3],
+  fault: Fault,
+) {
+  var rows = ""
+  for at, readings in drives {
+    whole = history("2027-03-02", readings.counts.map(count => count.map(sectors => u32(sectors))))
+    torn = if readings.is_torn { "2027-03-01 reallocated=0" } else { "" }
+    io.save("testdata/rack/bay{at}.history", whole + torn)
+    rows.add(plain_drop_row("bay{at}", readings))
+  }
+
+  var rack = Rack.new("testdata/rack")
+  printed = report_despite(edit rack, [fault])
+  listed = printed.cut_text("\nNot judged:\n").0.cut_text("\nCount dropped:\n").1
+  if rows.is_empty() { expect listed is none } else { expect listed == rows[..] }
+}
+
 test "a library that keeps crashing gives no report, until it works again" {
   var rack = Rack.new("testdata/rack")
   fault = Fault.crashes(each(Call.open, Call.count, Call.last_gap, Call.last_damaged_line))

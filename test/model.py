@@ -61,6 +61,15 @@ def reasons(counts, damaged, is_torn, days):
     return "; ".join(parts)
 
 
+def drops(counts, days):
+    read = [day for day in days if day in counts]
+    return [
+        f"from {counts[before]} to {counts[after]} on {after}"
+        for before, after in zip(read, read[1:])
+        if counts[after] < counts[before]
+    ]
+
+
 def judge(counts, days, window, threshold):
     """Returns each window's growth, their total, and the table that the drive is in, if any."""
     growth = [window_growth(counts, days[at : at + window + 1]) for at in range(0, 4 * window, window)]
@@ -74,9 +83,11 @@ def report(folder, last_day, window, threshold=10):
     """Returns the report in the form that `squeeze` gives."""
     days = [last_day - datetime.timedelta(ago) for ago in range(4 * window, -1, -1)]
     paths = sorted(pathlib.Path(folder).glob("*.history"), key=lambda path: path.stem)
-    flagged, growing, unjudged = [], [], []
+    flagged, growing, dropped, unjudged = [], [], [], []
     for path in paths:
         counts, damaged, is_torn = read_history(path)
+        if found := drops(counts, days):
+            dropped.append(f"{path.stem} {found[-1]}")
         if any(day not in counts for day in days):
             unjudged.append(f"{path.stem} {reasons(counts, damaged, is_torn, days)}")
         growth, total, table = judge(counts, days, window, threshold)
@@ -100,7 +111,10 @@ def report(folder, last_day, window, threshold=10):
             lines.append(f"{title} in the {window:,} {'day' if window == 1 else 'days'} up to each date:")
             lines.append(f"Rank Drive {' '.join(map(str, days[window::window]))} {last_columns}")
         lines += [f"{rank} {name} {cells}" for rank, (_, name, cells) in enumerate(sorted(rows), 1)]
-    return lines + (["Not judged:"] + unjudged if unjudged else [])
+    for title, rows in [("Count dropped:", dropped), ("Not judged:", unjudged)]:
+        if rows:
+            lines += [title, *rows]
+    return lines
 
 
 def squeeze(printed):

@@ -86,7 +86,7 @@ def check_next_report(watcher, rack):
         assert line, f"{rack}: expected {expected}, but the output ended after:\n{printed}"
         printed += line
     assert model.squeeze(printed) == expected, f"{rack}: expected {expected}, but got:\n{printed}"
-    parts = ["Growth in", "Growing but not flagged", " ? ", "  new\n", "Not judged:"]
+    parts = ["Growth in", "Growing but not flagged", " ? ", "  new\n", "Count dropped:", "Not judged:"]
     assert all(part in printed for part in parts), "the rack has too little variety"
 
     arguments = [PROGRAM, "report", rack, "--window", str(WINDOW)]
