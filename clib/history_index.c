@@ -189,4 +189,16 @@ bool history_last_gap(const history_index *index, int32_t first, int32_t last, h
   return true;
 }
 
+bool history_last_drop(const history_index *index, int32_t first, int32_t last, history_drop *drop) {
+  size_t start = entries_before(index, first), end = entries_before(index, (int64_t)last + 1);
+  for (; start + 1 < end; end--) {
+    history_reading before = index->entries[end - 2].reading, after = index->entries[end - 1].reading;
+    if (after.count < before.count) {
+      *drop = (history_drop){.day = after.day, .from = before.count, .to = after.count};
+      return true;
+    }
+  }
+  return false;
+}
+
 size_t history_last_damaged_line(const history_index *index) { return index->last_damaged_line; }

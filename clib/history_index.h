@@ -29,6 +29,11 @@ typedef struct {
   int32_t first, last;
 } history_gap;
 
+typedef struct {
+  int32_t day; /* of the lower reading */
+  uint32_t from, to;
+} history_drop;
+
 /* Returns an empty index, or NULL if there's no memory. */
 history_index *history_new(void);
 void history_free(history_index *index);
@@ -48,6 +53,10 @@ history_counts history_count(const history_index *index, int32_t first, int32_t 
 /* Finds the latest run of days without a reading, within the days from `first` to `last`. Returns
  * false if there's none. */
 bool history_last_gap(const history_index *index, int32_t first, int32_t last, history_gap *gap);
+
+/* Finds the latest reading that's lower than the one before it, even across a gap, where both lie
+ * within the days from `first` to `last`. Returns false if there's none. */
+bool history_last_drop(const history_index *index, int32_t first, int32_t last, history_drop *drop);
 
 /* Returns the number of the last line that was skipped as damaged, from 1, or 0 if none was. */
 size_t history_last_damaged_line(const history_index *index);

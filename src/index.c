@@ -71,6 +71,17 @@ static StetOutcome index_Index_last_gap(Index *self, Span span, StetOutcome ok(S
   return ok((SpanOrNone){.is_some = is_found, .value = {.first = gap.first, .last = gap.last}});
 }
 
+static StetOutcome index_Index_last_drop(Index *self, Span span, Counts counts, StetOutcome ok(DropOrNone result)) {
+  (void)counts;  // They're only for the port's check of the answer.
+  history_drop drop = {0};
+  pthread_mutex_lock(&self->lock);
+  bool is_built = self->is_built;
+  bool is_found = history_last_drop(self->history, (int32_t)span.first, (int32_t)span.last, &drop);
+  pthread_mutex_unlock(&self->lock);
+  if (!is_built) return fail_with_NotBuilt((NotBuilt){0});
+  return ok((DropOrNone){.is_some = is_found, .value = {.day = drop.day, .from = drop.from, .to = drop.to}});
+}
+
 static StetOutcome index_Index_last_damaged_line(Index *self, StetOutcome ok(IntOrNone result)) {
   pthread_mutex_lock(&self->lock);
   bool is_built = self->is_built;

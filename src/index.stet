@@ -95,6 +95,17 @@ pub fn add_up(spans: [Span], counts: [Counts]) -> Bool {
   0 <= read_twice < meeting_days and growth <= whole.growth
 }
 
+// A reading that's lower than the one before it. `day` is the lower reading's.
+pub data Drop { day: DayNumber, from: u32, to: u32 }
+
+// Whether this could be the last drop in a span that has these counts.
+pub fn could_be_last_drop(span: Span, counts: Counts, drop: Drop?) -> Bool {
+  // Any growth that the latest count doesn't show was taken off again by drops.
+  dropped = counts.earliest + counts.growth - counts.latest
+  some(Drop { day, from, to }) = drop else return dropped == 0
+  span.first < day <= span.last and to < from and from - to <= dropped and to <= counts.latest
+}
+
 pub foreign type Index
 
 // The index hasn't been given a history.
@@ -121,6 +132,11 @@ pub port Indexes {
   // Returns the latest run of days in the span that have no reading.
   Index.last_gap(self, span: Span) readonly -> Span? fails NotBuilt
     guarded claim if succeeds and result is some(gap) { span.covers(gap) }
+
+  // Returns the latest drop that has both its readings in the span. `counts` are the span's, which
+  // the answer has to agree with.
+  Index.last_drop(self, span: Span, counts: Counts) readonly -> Drop? fails NotBuilt
+    guarded claim if succeeds { could_be_last_drop(span, counts, result) }
 
   Index.last_damaged_line(self) readonly -> Size? fails NotBuilt
 }

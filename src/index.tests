@@ -108,6 +108,7 @@ test "the library numbers the days as the calendar does" (day: DayNumber) {
 test "an index with no history says so, in place of counting nothing" {
   expect open("missing.history").count([all_time]) fails NotBuilt {}
   expect open("missing.history").last_gap(all_time) fails NotBuilt {}
+  expect open("missing.history").last_drop(all_time, totals("")) fails NotBuilt {}
   expect open("missing.history").last_damaged_line() fails NotBuilt {}
   expect totals("") == Counts { readings: 0, growth: 0, earliest: 0, latest: 0 }
 }
@@ -194,6 +195,24 @@ test "parts whose counts don't add up to the whole's are noticed" {
   expect not add_up(spans, [gappy, gappy, counted(5, 8, 9)])
 }
 
+test "a drop that's hidden, made up or out of place is noticed" {
+  days = span(1, 4)
+  rising = counted(4, 9, 9)
+  fallen = counted(4, 9, 5)  // as from 0, 9, 5, 5
+  drop = Drop { day: 3, from: 9, to: 5 }
+  expect could_be_last_drop(days, rising, none) and could_be_last_drop(days, fallen, drop)
+  expect not could_be_last_drop(days, rising, drop) and not could_be_last_drop(days, fallen, none)
+
+  wrong = each(
+    Drop { ..drop, day: 1 },
+    Drop { ..drop, day: 5 },
+    Drop { ..drop, from: 5 },
+    Drop { ..drop, from: 10 },
+    Drop { ..drop, to: 6 },
+  )
+  expect not could_be_last_drop(days, fallen, wrong)
+}
+
 // A check that refused true counts would hold back every report.
 test "true counts pass the checks, for every history of six days and three counts" {
   values: [u32?; 4] = [none, 0, 1, 4_294_967_295]
@@ -211,6 +230,7 @@ test "true counts pass the checks, for every history of six days and three count
       counts = spans.map(part => plain_counts(readings, part))
       expect never_shrink(spans, counts) and fit_their_spans(spans, counts)
       expect agree_where_they_overlap(spans, counts) and add_up(spans, counts)
+      expect could_be_last_drop(spans[4], counts[4], plain_last_drop(readings, spans[4]))
     }
   }
 }
@@ -257,6 +277,28 @@ test "every span's last gap matches a walk through its days" (read_days: List<Ea
   for first in -1..=8 {
     for last in first..=8 {
       expect index.last_gap(span(first, last)) == plain_last_gap(read_days, span(first, last))
+    }
+  }
+}
+
+fn plain_last_drop(readings: [(EarlyDay, u32)], days: Span) -> Drop? {
+  var drop: Drop? = none, previous: u32? = none
+  for day in days.first..=days.last {
+    (_, count) = readings.last_where(reading => reading.0 == day) else continue
+    if previous is some(from) and count < from { drop = Drop { day, from, to: count } }
+    previous = count
+  }
+
+  drop
+}
+
+test "every span's last drop matches a walk through its days" (readings: List<(EarlyDay, u32)>) {
+  lines = readings.map(((day, count)) => "{Date.from_day_number(day)} reallocated={count}\n")
+  index = index_of(lines.join(""))
+  for first in -1..=8 {
+    for last in first..=8 {
+      days = span(first, last)
+      expect index.last_drop(days, index.count([days])[0]) == plain_last_drop(readings, days)
     }
   }
 }

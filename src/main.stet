@@ -50,6 +50,7 @@ claim before Indexes.update(_, _) inside rack.catch_crash { true }
 claim before Indexes.rebuild(_, _) inside rack.catch_crash { true }
 claim before Indexes.count(_, _) inside rack.catch_crash { true }
 claim before Indexes.last_gap(_, _) inside rack.catch_crash { true }
+claim before Indexes.last_drop(_, _, _) inside rack.catch_crash { true }
 claim before Indexes.last_damaged_line(_) inside rack.catch_crash { true }
 
 // No counts are taken from an index that has been left as it was since an earlier try or morning.

@@ -282,6 +282,7 @@ fn read_survey(index: Index, period: Period, is_torn: Bool) -> Survey {
     earlier_windows: period.day_earlier().map(earlier => count_period(index, earlier).0),
     whole,
     last_gap: index.last_gap(period.whole()),
+    last_drop: index.last_drop(period.whole(), whole),
     last_damaged_line: index.last_damaged_line(),
     is_torn,
   }

@@ -4,9 +4,9 @@ import sim
 import system { FakeDisk, FakeLog }
 import time { Date }
 import ./helpers { history }
-import ./index { Counts, Indexes, Span }
+import ./index { Counts, Drop, Indexes, Span }
 
-type Call = open | update | rebuild | count | last_gap | last_damaged_line
+type Call = open | update | rebuild | count | last_gap | last_drop | last_damaged_line
 
 // Strikes the next call of its kind. A library that `forgets` says that an index isn't built.
 type Fault = crashes(Call) | forgets
@@ -58,6 +58,11 @@ FaultyLibrary is Indexes {
   fn last_gap(self, index: Index, span: Span) -> Span? fails NotBuilt {
     may_crash(:last_gap)
     index.last_gap(span)
+  }
+
+  fn last_drop(self, index: Index, span: Span, counts: Counts) -> Drop? fails NotBuilt {
+    may_crash(:last_drop)
+    index.last_drop(span, counts)
   }
 
   fn last_damaged_line(self, index: Index) -> Size? fails NotBuilt {
@@ -175,7 +180,9 @@ test "a drive is listed exactly when its count dropped, whichever call crashes" 
 
 test "a library that keeps crashing gives no report, until it works again" {
   var rack = Rack.new("testdata/rack")
-  fault = Fault.crashes(each(Call.open, Call.count, Call.last_gap, Call.last_damaged_line))
+  fault = Fault.crashes(
+    each(Call.open, Call.count, Call.last_gap, Call.last_drop, Call.last_damaged_line)
+  )
   expect report_despite(edit rack, List.filled(4, fault)) fails KeepsCrashing { name: "rising" }
   expect report_text(edit rack) == fresh_report()
 }

@@ -1,7 +1,7 @@
 // Ranks the drives, and words the report.
 import time { Date }
 import unicode
-import ./index { Counts, Span }
+import ./index { Counts, Drop, Span }
 import ./trend { Period, Threshold, Verdict, window_count }
 
 // What one drive's index says about a period, and how the history that it was built from ends.
@@ -10,6 +10,7 @@ pub data Survey {
   earlier_windows: [Counts; window_count]?,  // those of `period.day_earlier()`, if there is one
   whole: Counts,
   last_gap: Span?,
+  last_drop: Drop?,
   last_damaged_line: Size?,
   is_torn: Bool,
 }

@@ -13,6 +13,7 @@ fn drive(name: Str, growth: [Size; 4]) -> Surveyed {
       earlier_windows: windows,
       whole,
       last_gap: none,
+      last_drop: none,
       last_damaged_line: none,
       is_torn: false,
     },

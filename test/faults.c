@@ -15,6 +15,7 @@ int __real_history_load(history_index *index, const char *text, size_t size);
 int __real_history_update(history_index *index, const char *path, size_t max_bytes);
 history_counts __real_history_count(const history_index *index, int32_t first, int32_t last);
 bool __real_history_last_gap(const history_index *index, int32_t first, int32_t last, history_gap *gap);
+bool __real_history_last_drop(const history_index *index, int32_t first, int32_t last, history_drop *drop);
 size_t __real_history_last_damaged_line(const history_index *index);
 
 static char next_fault(void) {
@@ -65,6 +66,14 @@ bool __wrap_history_last_gap(const history_index *index, int32_t first, int32_t 
   if (next_fault() != 'o') return __real_history_last_gap(index, first, last, gap);
   *gap = (history_gap){last, last + 1};
   return true;
+}
+
+bool __wrap_history_last_drop(const history_index *index, int32_t first, int32_t last, history_drop *drop) {
+  switch (next_fault()) {
+    case 'h': return false;
+    case 'm': *drop = (history_drop){.day = last, .from = 1, .to = 0}; return true;
+  }
+  return __real_history_last_drop(index, first, last, drop);
 }
 
 size_t __wrap_history_last_damaged_line(const history_index *index) {

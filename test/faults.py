@@ -19,10 +19,11 @@ GUARD_FIRED = "Ensures at src/index.stet"
 WORKS, KILLED, NO_GROWTH, ONE_READING, NEGATIVE_GROWTH = ".kgrn"
 GROWTH_OFF_BY_ONE, READINGS_OFF_BY_ONE, WRONG_LATEST = "+-", "><", "l"
 WRONG_EARLIEST, GAP_OUTSIDE_SPAN = "eo"
+HIDDEN_DROP, MADE_UP_DROP = "hm"
 
 # The first drive is opened and updated. Then come the counts for four windows and for the whole,
-# the same for one day earlier, and the last gap.
-FIRST_WINDOWS, LAST_GAP = [2, 7], 12
+# the same for one day earlier, the last gap and the last drop.
+FIRST_WINDOWS, LAST_GAP, LAST_DROP = [2, 7], 12, 13
 
 
 def build_faulty_program():
@@ -37,6 +38,7 @@ def build_faulty_program():
 def fill_rack():
     os.mkdir("rack")
     drives = {"a": [10, 12, 15, 19, 24], "b": [0, 0, 1, 3, 9], "c": [1, 2, 3, 4], "d": [0, 20, 40, 60]}
+    drives["e"] = [5, 5, 0, 5, 5]
     for name, counts in drives.items():
         lines = [f"2027-01-0{day} reallocated={count}\n" for day, count in enumerate(counts, 1)]
         torn = "2027-01-05 reallocated=7" if name in "bd" else ""
@@ -61,11 +63,15 @@ def check_same_report(faults, logged):
     assert logged in ended.stderr, (faults, ended)
 
 
+def calls_in_a_report():
+    _, left = report_despite(WORKS * 1000)
+    return 1000 - left
+
+
 def check_kill_in_each_call():
     """That includes the calls that open and close an index, and those of a rebuild."""
-    _, left = report_despite(WORKS * 1000)
-    calls = 1000 - left
-    assert calls >= 4 * 14, calls
+    calls = calls_in_a_report()
+    assert calls >= 5 * 15, calls
     for call in range(calls):
         check_same_report(WORKS * call + KILLED, "killed by signal 9")
 
@@ -91,7 +97,7 @@ def check_watcher_outlasts_kills():
         watcher.terminate()
         watcher.wait()
     logged = pathlib.Path("watch.log").read_text()
-    assert heading.endswith(b" of 4 drives flagged\n"), (heading, logged)
+    assert heading.endswith(b" of 5 drives flagged\n"), (heading, logged)
     assert "keeps crashing on a, so there's no report; trying again" in logged, logged
 
 
@@ -127,12 +133,16 @@ def check_wrong_counts():
                 check_same_report(WORKS * call + lie, GUARD_FIRED)
         check_same_report(WORKS * first_window + NEGATIVE_GROWTH, "crashed on a")
     check_same_report(WORKS * LAST_GAP + GAP_OUTSIDE_SPAN, GUARD_FIRED)
+    check_same_report(WORKS * LAST_DROP + MADE_UP_DROP, GUARD_FIRED)
+
+    # Only the last drive has a drop to hide, and these run out before its second try asks for it.
+    check_same_report(HIDDEN_DROP * calls_in_a_report(), GUARD_FIRED)
 
 
 FAULTY_PROGRAM = build_faulty_program()
 fill_rack()
 EXPECTED = subprocess.run([os.environ["PROGRAM"], *OPTIONS], capture_output=True, text=True).stdout
-assert "2 of 4 drives flagged, 1 growing" in EXPECTED, EXPECTED
+assert "2 of 5 drives flagged, 1 growing" in EXPECTED, EXPECTED
 assert "  9  new\n" in EXPECTED and EXPECTED.count("new") == 1, EXPECTED
 assert EXPECTED.endswith(
     "c  4 of 5 readings; last gap 2027-01-05; count went from 1 to 4\n"

@@ -32,6 +32,11 @@ static StetOutcome check_gap(SpanOrNone gap) {
   return (StetOutcome){.is_ok = true};
 }
 
+static StetOutcome check_no_drop(DropOrNone drop) {
+  assert(!drop.is_some);
+  return (StetOutcome){.is_ok = true};
+}
+
 static StetOutcome check_damaged_line(IntOrNone line) {
   assert(line.is_some && line.value == 2);
   return (StetOutcome){.is_ok = true};
@@ -58,6 +63,7 @@ static void *use_index(void *index) {
     index_Index_rebuild(index, (Bytes){(const uint8_t *)lines, sizeof lines - 1});
     assert(has_counts(index) && index_Index_update(index, sizeof lines, updated).is_ok);
     assert(index_Index_last_gap(index, (Span){JANUARY_1, JANUARY_1 + 3}, check_gap).is_ok);
+    assert(index_Index_last_drop(index, (Span){JANUARY_1, JANUARY_1 + 3}, (Counts){0}, check_no_drop).is_ok);
     assert(index_Index_last_damaged_line(index, check_damaged_line).is_ok);
   }
   return NULL;

@@ -47,6 +47,10 @@ static void expect_same(const history_index *kept, const history_index *fresh) {
       assert(history_last_gap(kept, first, last, &c) == (a.readings <= last - first));
       assert(history_last_gap(fresh, first, last, &d) == (b.readings <= last - first));
       assert(c.first == d.first && c.last == d.last);
+      history_drop e = {0}, f = {0};
+      assert(history_last_drop(kept, first, last, &e) == (a.earliest + a.growth > a.latest));
+      assert(history_last_drop(fresh, first, last, &f) == (b.earliest + b.growth > b.latest));
+      assert(e.day == f.day && e.from == f.from && e.to == f.to);
     }
   }
 }
@@ -95,6 +99,9 @@ static void load_extremes(history_index *index) {
   assert(history_last_gap(index, INT32_MIN, INT32_MAX, &gap) && gap.last == INT32_MAX);
   assert(history_last_gap(index, INT32_MIN, INT32_MIN, &gap) && gap.first == INT32_MIN);
   assert(!history_last_gap(index, INT32_MAX, INT32_MIN, &gap));
+  history_drop drop;
+  assert(!history_last_drop(index, INT32_MIN, INT32_MAX, &drop));
+  assert(!history_last_drop(index, INT32_MAX, INT32_MIN, &drop));
 }
 
 static bool is_out_of_memory;
