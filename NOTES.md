@@ -9,7 +9,7 @@ That gives the ticket's marks whenever the watcher's last report was for one day
 1. A drive is flagged when, and only when, its growth rose in each of three consecutive windows of equal length.
 2. A window with a missing reading never counts as growth, and a torn line is never taken for a reading.
 3. Growth is never negative. A count that drops starts a new baseline.
-4. A crash of the library never changes a report, including its growing drives, its marks and its reasons for not judging one, and doesn't stop the watcher.
+4. A crash of the library never changes a report, including its growing drives, its marks, its drops and its reasons for not judging one, and doesn't stop the watcher.
 5. However long the watcher has run, its report is the one that a fresh run over the same files would print, marks and all.
 6. A span's counts never shrink as the span widens.
 7. No warning is left off the list, the fastest growth comes first, and a drive that couldn't be judged is named, even if it's also growing.
@@ -18,6 +18,7 @@ That gives the ticket's marks whenever the watcher's last report was for one day
 10. A drive is marked `new` when, and only when, it has moved up since the report for one day earlier: into the flagged table from anywhere else, or into the growing table from neither. If there can be no such report, every ranked drive is new.
 11. With its marks taken off, a report is exactly what it would be without them.
 12. No report is made on no drives.
+13. A drive is under "Count dropped" when, and only when, its count dropped in the report's days.
 
 ## Other rules
 - `--growing` is read as a 64-bit integer, as `--window` is, so it's refused above 9,223,372,036,854,775,807. No total can come near that.

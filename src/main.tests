@@ -62,8 +62,13 @@ fn report_on(drive: Str, options: Str) -> Text {
 
 test "a reset in the middle of a window doesn't hide the growth around it" with scenarios {
   drive = until_yesterday([50, 50, 51, 52, 53, 56, 0, 2, 5])
-  expect report_on(drive, "--window 2")
-    .ends_with("+1          +2          +3          +5      5  new\n")
+  expect report_on(drive, "--window 2").ends_with("""
+    +1          +2          +3          +5      5  new
+
+    Count dropped:
+    sda  from 56 to 0 on 2027-02-26
+
+    """)
 }
 
 test "a torn last line isn't a reading, though it looks like one" with scenarios {
@@ -82,12 +87,15 @@ test "the last gap is cut off at the period's ends, and needs a reading in it" w
 }
 
 test "a count that moved across a gap is shown, but doesn't make a drive growing" with scenarios {
-  (first, last, moved) =
-    each((8, 2008, "; count went from 8 to 2008"), (8, 3, "; count went from 8 to 3"), (8, 8, ""))
+  (first, last, moved, dropped) = each(
+    (8, 2008, "; count went from 8 to 2008", ""),
+    (8, 3, "; count went from 8 to 3", "\nCount dropped:\nsda  from 8 to 3 on 2027-02-27\n"),
+    (8, 8, "", ""),
+  )
   drive = until_yesterday([1, none, u32(first), none, u32(last), none])
   expect report_on(drive, "--window 1") == """
     Reallocated sectors through 2027-02-28: 0 of 1 drive flagged
-
+    {dropped}
     Not judged:
     sda  2 of 5 readings; last gap 2027-02-28{moved}
 
@@ -223,6 +231,11 @@ test "a drop adds nothing to a total, and a later reading isn't the count" with 
     Rank  Drive   2027-01-03  2027-01-04  2027-01-05  2027-01-06  Total  Count
        1  future          +2          +2          +2           ?     +6      6
        2  reset           +3          +0          +2          +0     +5      4
+
+    Count dropped:
+    dropped  from 900 to 0 on 2027-01-04
+    reset    from 903 to 2 on 2027-01-04
+    swapped  from 700 to 3 on 2027-01-05
 
     Not judged:
     future   4 of 5 readings; last gap 2027-01-06; count went from 0 to 6
@@ -435,6 +448,9 @@ test "the earlier report goes by the same --growing" with scenarios {
        1  reset          +0          +0          +0         +12    +12     12  new
        2  six            +0          +6          +0          +6    +12     12  new
 
+    Count dropped:
+    reset  from 500 to 0 on 2027-01-05
+
     """
   expect_report(rack, "--window 1", from_ten)
 
@@ -447,6 +463,9 @@ test "the earlier report goes by the same --growing" with scenarios {
        2  six                  +0          +6          +0          +6    +12     12
        3  was-flagged          +1          +2          +3          +0     +6      6
        4  four                 +0          +4          +0          +1     +5      5  new
+
+    Count dropped:
+    reset  from 500 to 0 on 2027-01-05
 
     """
   expect_report(rack, "--window 1 --growing 5", from_five)

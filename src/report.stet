@@ -158,6 +158,11 @@ pub fn Report.text(self, threshold: Threshold) -> Text {
     text.add(unicode.format_table(rows, growing_columns))
   }
 
+  dropped = dropped_rows(@surveyed)
+  if not dropped.is_empty() {
+    text.add("\nCount dropped:\n{unicode.format_table(dropped, [])}")
+  }
+
   unjudged = @unjudged_rows()
   if not unjudged.is_empty() {
     text.add("\nNot judged:\n{unicode.format_table(unjudged, [])}")
@@ -277,6 +282,18 @@ fn heading(period: Period, after_dates: List<Text>) -> List<Text> {
   var cells: List<Text> = ["Rank", "Drive"]
   for window in period.windows() { cells.push("{Date.from_day_number(window.last)}") }
   cells + after_dates
+}
+
+// A false reading looks just like a reset, and can flag a drive or hide one. So each drive whose
+// count dropped is named with its latest drop, whatever other lists it's in.
+fn dropped_rows(drives: [Surveyed]) -> List<List<Text>> {
+  var rows = List<List<Text>>()
+  for drive in drives {
+    drop = drive.survey.last_drop else continue
+    rows.push([drive.name, "from {drop.from} to {drop.to} on {Date.from_day_number(drop.day)}"])
+  }
+
+  rows
 }
 
 // A drive that has gone quiet mustn't look like a healthy one, so each is named with the reason.

@@ -145,6 +145,7 @@ EXPECTED = subprocess.run([os.environ["PROGRAM"], *OPTIONS], capture_output=True
 assert "2 of 5 drives flagged, 1 growing" in EXPECTED, EXPECTED
 assert "  9  new\n" in EXPECTED and EXPECTED.count("new") == 1, EXPECTED
 assert EXPECTED.endswith(
+    "Count dropped:\ne  from 5 to 0 on 2027-01-03\n\nNot judged:\n"
     "c  4 of 5 readings; last gap 2027-01-05; count went from 1 to 4\n"
     "d  4 of 5 readings; last gap 2027-01-05; count went from 0 to 60; last line is torn\n"
 ), EXPECTED

@@ -60,6 +60,19 @@ def check_large_rack_with_gaps():
     assert lines[3:] == growing + ["Not judged:"] + [f"{name} {reasons}" for name in names]
 
 
+def check_large_rack_with_drops():
+    """All 1,000 drives were reset on the second of ten years' days, as far back as a drop can be."""
+    days = [LAST_DAY - datetime.timedelta(ago) for ago in range(3652, -1, -1)]
+    rest = "".join(f"{day} reallocated=0 temperature=34\n" for day in days[1:])
+    os.mkdir("drops")
+    for number in range(1000):
+        pathlib.Path(f"drops/sd{number:03}.history").write_text(f"{days[0]} reallocated={number + 1}\n{rest}")
+
+    lines, crashes = report("drops", "--through", str(LAST_DAY), "--window", "913")
+    assert lines[0].endswith(": 0 of 1,000 drives flagged") and crashes == 0, lines[0]
+    assert lines[1:] == ["Count dropped:"] + [f"sd{n:03} from {n + 1} to 0 on {days[1]}" for n in range(1000)]
+
+
 def check_longest_history():
     """It's written backward, and swings between 0 and the largest count more and more often."""
     window, largest = 913_014, 2**32 - 1
@@ -74,13 +87,14 @@ def check_longest_history():
 
     lines, _ = report("long", "--through", "9999-12-31", "--window", str(window))
     growth = " ".join(f"+{window // period * largest}" for period in periods)
-    assert lines[3] == f"1 sda {growth} {largest}", lines
+    dropped = ["Count dropped:", f"sda from {largest} to 0 on 9999-12-30"]
+    assert lines[3:] == [f"1 sda {growth} {largest}", *dropped], lines
 
     # Longer windows begin before its first reading, so the last gap is as far back as it can be.
     lines, _ = report("long", "--through", "9999-12-31", "--window", str(window + 1))
     assert lines[0].endswith(": 0 of 1 drive flagged, 1 growing") and lines[3].startswith("1 sda ? +"), lines
     reasons = f"last gap 0000-12-30 to 0000-12-31; count went from 0 to {largest}"
-    assert lines[5] == f"sda {last} of {last + 2} readings; {reasons}", lines
+    assert lines[4:] == [*dropped, "Not judged:", f"sda {last} of {last + 2} readings; {reasons}"], lines
 
 
 def check_every_size():
@@ -106,5 +120,6 @@ def check_every_size():
 
 check_large_rack()
 check_large_rack_with_gaps()
+check_large_rack_with_drops()
 check_longest_history()
 check_every_size()
