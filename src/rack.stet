@@ -119,6 +119,7 @@ fn drive_name(file_name: Str) -> Text? {
 fn Rack.survey_drive(edit self, grant: grants.Readable, name: Str, period: Period) -> Survey {
   claim if succeeds { is_answer_for(period, result) }
   claim if succeeds { has_earlier_answer(period, result) }
+  claim if succeeds { has_last_drop(period, result) }
 
   // No crash or error of the library makes a drive count as unreadable.
   claim if fails io.Error(_) { io.read failed _ }
@@ -259,9 +260,20 @@ spec fn has_earlier_answer(period: Period, survey: Survey) -> Bool {
   }
 }
 
+// Whether the drop is the one that the library gave for the whole period. There's one exactly when
+// the count climbed by less than it grew, so no drop can take sectors off unseen.
+spec fn has_last_drop(period: Period, survey: Survey) -> Bool {
+  (survey.last_drop is not none)
+      == (Int(survey.whole.latest) - Int(survey.whole.earliest) < survey.whole.growth)
+    and any Indexes.last_drop(_, span, _) returned drop {
+      span == period.whole() and drop == survey.last_drop
+    }
+}
+
 fn read_survey(index: Index, period: Period, is_torn: Bool) -> Survey {
   claim if succeeds { is_answer_for(period, result) }
   claim if succeeds { has_earlier_answer(period, result) }
+  claim if succeeds { has_last_drop(period, result) }
 
   // A report can't contradict itself, as by "29 of 29 readings" for a drive that isn't judged.
   claim if succeeds {

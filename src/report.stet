@@ -133,6 +133,10 @@ pub fn Report.text(self, threshold: Threshold) -> Text {
     )
   }
 
+  claim if not dropped_rows(@surveyed).is_empty() {
+    result.contains(unicode.format_table(dropped_rows(@surveyed), []))
+  }
+
   claim if not @unjudged_rows().is_empty() {
     result.ends_with(unicode.format_table(@unjudged_rows(), []))
   }
@@ -287,6 +291,14 @@ fn heading(period: Period, after_dates: List<Text>) -> List<Text> {
 // A false reading looks just like a reset, and can flag a drive or hide one. So each drive whose
 // count dropped is named with its latest drop, whatever other lists it's in.
 fn dropped_rows(drives: [Surveyed]) -> List<List<Text>> {
+  spec dropped = drives.filter(drive => drive.survey.last_drop is not none)
+  claim result.size == dropped.size and every row in result { row.size == 2 }
+  claim every i in 0..dropped.size {
+    result[i][0] == dropped[i].name
+      and dropped[i].survey.last_drop is some(drop)
+      and result[i][1] == "from {drop.from} to {drop.to} on {Date.from_day_number(drop.day)}"
+  }
+
   var rows = List<List<Text>>()
   for drive in drives {
     drop = drive.survey.last_drop else continue
