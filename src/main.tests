@@ -566,6 +566,55 @@ test "a drive's latest drop is shown, if both readings are in the report's days"
   expect_report(rack, "--window 1", expected)
 }
 
+// Returns a history up to `last` in which `fields` follows each count.
+fn with_fields(last: Str, counts: [u32?], fields: Str) -> Text {
+  history(last, counts).replace("temperature=34", fields)
+}
+
+test "a field that holds a date is ignored after the count, but not before it" with scenarios {
+  rising: List<u32?> = [1, 2, 4, 7, 11]
+  several = "2026-12-01 fitted=2024-02-29 temperature=34"
+  before = history("2027-01-06", rising).replace("reallocated", "last_test=2026-12-01 reallocated")
+  rack: List<(Str, Text)> = [
+    ("after.history", with_fields("2027-01-06", rising, "last_test=2026-12-01")),
+    ("between.history", with_fields("2027-01-06", [0, 0, 1, 3, 8], several)),
+    ("before.history", before),
+  ]
+  expected = """
+    Reallocated sectors through 2027-01-06: 2 of 3 drives flagged
+
+    Growth in the 1 day up to each date:
+    Rank  Drive    2027-01-03  2027-01-04  2027-01-05  2027-01-06  Count
+       1  between          +0          +1          +2          +5      8  new
+       2  after            +1          +2          +3          +4     11  new
+
+    Not judged:
+    before  0 of 5 readings; line 5 is damaged
+
+    """
+  expect_report(rack, "--window 1", expected)
+}
+
+test "two lines that have run together are damaged, though their fields hold dates" with scenarios {
+  start = with_fields("2027-01-04", [20, 20, 20], "last_test=2026-12-01")
+  next = with_fields("2027-01-06", [30], "last_test=2026-12-01")
+  rack: List<(Str, Text)> = [
+    ("two-counts.history", "{start}2027-01-05 reallocated=20 last_test={next}"),
+    ("in-count.history", "{start}2027-01-05 reallocated=2{next}"),
+    ("no-count.history", "{start}2027-01-05 realloc{next}"),
+  ]
+  expected = """
+    Reallocated sectors through 2027-01-06: 0 of 3 drives flagged
+
+    Not judged:
+    in-count    3 of 5 readings; last gap 2027-01-05 to 2027-01-06; line 4 is damaged
+    no-count    3 of 5 readings; last gap 2027-01-05 to 2027-01-06; line 4 is damaged
+    two-counts  3 of 5 readings; last gap 2027-01-05 to 2027-01-06; line 4 is damaged
+
+    """
+  expect_report(rack, "--window 1", expected)
+}
+
 test "a wrong command line or a missing folder gives no report" with scenarios {
   (arguments, message) = each(
     ("report nowhere", "no such file or folder"),
