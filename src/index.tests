@@ -81,23 +81,43 @@ test "a field is ignored wherever it is, if no line could begin in it" (pieces: 
   expect totals(history) == Counts { readings: 1, growth: 0, earliest: 7, latest: 7 }
 }
 
-test "a field after the count is ignored unless it ends with a date" (pieces: List<Piece>) {
-  field = field_of(pieces)
-  is_ignored = totals("2027-01-01 reallocated=7 {field}\n").readings == 1
-  expect is_ignored == (Date.parse(field.last_bytes(10)) is none)
+test "any fields after the count are ignored" (first: List<Piece>, second: List<Piece>) {
+  unnamed = field_of(second).trim_prefix("id=")
+  history = "2027-01-01 reallocated=7 {field_of(first)} {unnamed}\n"
+  expect totals(history) == Counts { readings: 1, growth: 0, earliest: 7, latest: 7 }
 }
 
-test "whatever its fields, a torn line isn't joined into a reading" (pieces: List<Piece>) {
+test "whatever their fields, two lines with counts aren't joined into a reading" (
+  pieces: List<Piece>,
+) {
   field = field_of(pieces.first_items(3))
   line = "2027-01-01 {field} reallocated=123 {field}"
   var history = ""
   for size in 1..=line.size {
-    for next in ["2027-01-02 reallocated=4", "0000-00-00 reallocated=4", "2027-01-02\tstatus=off"] {
-      history.add("{line[..size]}{next}\n")
+    for date in ["2027-01-02", "0000-00-00"] {
+      history.add("{line[..size]}{date} reallocated=4\n")
+      history.add("{line[..size]}{date} {field} reallocated=4 {field}\n")
     }
   }
 
   expect totals(history).readings == 0
+}
+
+// Once the count is whole, such a line can't be told from fields that end with a date.
+test "a torn line that runs into one with no count gives its own whole count, or nothing" (
+  pieces: List<Piece>,
+) {
+  field = field_of(pieces.first_items(3))
+  through_count = "2027-01-01 {field}T reallocated=123 "
+  line = "{through_count}{field}"
+  first_day = (Date.parse("2027-01-01") else panic("the date is valid")).day_number()
+  own = Counts { readings: 1, growth: 0, earliest: 123, latest: 123 }
+  nothing = Counts { readings: 0, growth: 0, earliest: 0, latest: 0 }
+  for size in 1..=line.size {
+    index = index_of("{line[..size]}2027-01-02\tstatus=off\n")
+    expected = if size >= through_count.size { own } else { nothing }
+    expect index.count([span(first_day, first_day), all_time]) == [expected, expected]
+  }
 }
 
 test "the library numbers the days as the calendar does" (day: DayNumber) {

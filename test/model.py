@@ -21,9 +21,8 @@ def parse_line(line):
         return None
     if len(counts) != 1 or not counts[0].isdigit() or int(counts[0]) >= 2**32:
         return None
-    for date, rest in re.findall(rb"(" + DATE + rb")(?=([ \t\r].*|$))", line[10:]):
-        if parse_date(date) or re.search(rb"[ \t\r]reallocated=", rest):
-            return None
+    if re.search(DATE + rb"(?=[ \t\r]).*[ \t\r]reallocated=", line[10:]):
+        return None
     return parse_date(line[:10]), int(counts[0])
 
 

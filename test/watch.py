@@ -31,11 +31,11 @@ YESTERDAY = datetime.datetime.now(ZONE).date() - datetime.timedelta(1)
 
 def random_history(rng):
     """Tends to accelerate, with the odd reset and missed day."""
-    lines, count = [], 100
+    lines, count, field = [], 100, rng.choice(["temp=30", "last_test=2026-12-01"])
     for day in range(12):
         count = rng.randrange(5) if rng.random() < 0.04 else count + rng.randint(day, day + 4)
         if rng.random() > 0.02:
-            lines.append(f"{YESTERDAY - datetime.timedelta(11 - day)} reallocated={count} temp=30\n")
+            lines.append(f"{YESTERDAY - datetime.timedelta(11 - day)} reallocated={count} {field}\n")
     return "".join(lines)
 
 
