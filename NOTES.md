@@ -7,7 +7,7 @@ That gives the ticket's marks whenever the watcher's last report was for one day
 
 ## Rules that must always hold
 1. A drive is flagged when, and only when, its growth rose in each of three consecutive windows of equal length.
-2. A window with a missing reading never counts as growth, and a torn line is never taken for a reading.
+2. A window with a missing reading never counts as growth, and a torn last line is never taken for a reading. Two lines that have run together never give a day another day's count, or one that's cut short.
 3. Growth is never negative. A count that drops starts a new baseline.
 4. A crash of the library never changes a report, including its growing drives, its marks, its drops and its reasons for not judging one, and doesn't stop the watcher.
 5. However long the watcher has run, its report is the one that a fresh run over the same files would print, marks and all.
@@ -25,6 +25,7 @@ That gives the ticket's marks whenever the watcher's last report was for one day
 - Lines may come in any order. If a day has several readings, the last in the file counts.
 - A line is damaged, and skipped, if its date doesn't exist, if it has a zero byte, or unless it has exactly one count from 0 to 4,294,967,295. Blank lines are ignored.
 - A field that comes before the count damages its line even by ending with an impossible date, such as 0000-00-00, since the count could then be another line's.
+- If a line is torn after its count and the following space, and runs into a line that has no count, it gives its own day that count. It can't be told from a line with a field that ends with a date.
 - A history file may be a link, but not one that leads out of the folder.
 - If a morning's report can't be made, the watcher says why and tries again each minute. It exits with 2 if it can't write its output, or if its very first try can't list the folder or finds no history there.
 - If the clock is set to another day, the time zone is changed, or the machine sleeps through a morning, the watcher prints one report for the day that it now is. If the zone can no longer be read, it says so and keeps to the last one.

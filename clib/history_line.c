@@ -44,23 +44,23 @@ static bool to_day_number(date d, int32_t *number) {
   return true;
 }
 
-/* If a line was torn and the next was appended to it, some field ends with the second line's date.
- * Before the count, even an impossible date is enough, since the count could be that line's. */
-static bool may_join_lines(const char *field, size_t size, bool is_after_count) {
+static bool ends_with_date(const char *field, size_t size) {
   date d;
-  int32_t day;
-  if (size < DATE_SIZE || !parse_date(field + size - DATE_SIZE, &d)) return false;
-  return !is_after_count || to_day_number(d, &day);
+  return size >= DATE_SIZE && parse_date(field + size - DATE_SIZE, &d);
 }
 
-/* Succeeds if the fields are all from one line, exactly one is a count, and that's valid. */
+/* Succeeds if exactly one field is a count, and that's valid, whole and the line's own.
+ *
+ * If a line was torn and the next was appended to it, some field ends with the second line's date.
+ * Up to the count, even an impossible date is enough, since the count could be that line's. A date
+ * after the count does no harm, since the count was whole by then. */
 static bool parse_fields(const char *fields, size_t size, uint32_t *count) {
   bool has_count = false;
   for (size_t at = 0; at < size; at++) {
     const char *field = fields + at;
     while (at < size && !is_space(fields[at])) at++;
     size_t length = (size_t)(fields + at - field);
-    if (may_join_lines(field, length, has_count)) return false;
+    if (!has_count && ends_with_date(field, length)) return false;
     if (length < COUNT_KEY_SIZE || memcmp(field, COUNT_KEY, COUNT_KEY_SIZE) != 0) continue;
     if (has_count || !parse_number(field + COUNT_KEY_SIZE, length - COUNT_KEY_SIZE, count))
       return false;
