@@ -851,3 +851,31 @@ test "a time zone that can no longer be read doesn't stop the watcher" with scen
     expect report_count(watcher) == 2 and watcher.stderr().contains("keeping to the last time zone")
   })
 }
+
+// Returns the last day of each report so far.
+fn last_days(watcher: HostProcess) -> List<Text> {
+  watcher.stdout().lines().filter_map(line => {
+    copy (try line.strip_prefix("Reallocated sectors through ")).first_bytes(10)
+  })
+}
+
+test "a report that's due just before midnight doesn't skip a day" with scenarios {
+  with_files([("rack/sda.history", "")], () => {
+    watcher = start_command("watch rack --at 23:59:59.999")
+    wait(14h + 59m + 30s)
+    move_clock(1s)  // The watcher is asleep until then, so it wakes after midnight.
+    wait(1m)
+    expect last_days(watcher) == ["2027-02-28", "2027-02-28"]
+  })
+}
+
+test "a report isn't moved to the next day by clocks that jump from 23:00 to midnight"
+    with scenarios {
+  with_files([("rack/sda.history", "")], () => {
+    set_time_zone("America/Nuuk")
+    move_clock(24h * 25)  // It's 07:00 on March 26 there, and the clocks jump on the 27th.
+    watcher = start_command("watch rack --at 23:00")
+    wait(24h * 3)
+    expect last_days(watcher) == ["2027-03-25", "2027-03-25", "2027-03-26", "2027-03-27"]
+  })
+}
