@@ -879,3 +879,43 @@ test "a report isn't moved to the next day by clocks that jump from 23:00 to mid
     expect last_days(watcher) == ["2027-03-25", "2027-03-25", "2027-03-26", "2027-03-27"]
   })
 }
+
+// The clocks change within two days after each date.
+table ClockChange    | zone_name: Str     | date: Str {
+  none_at_all        | "UTC"              | "2027-12-30"
+  on_to_midnight     | "America/Nuuk"     | "2027-03-26"
+  back_from_midnight | "America/Nuuk"     | "2027-10-29"
+  on_from_midnight   | "America/Havana"   | "2027-03-13"
+  back_to_midnight   | "America/Havana"   | "2027-11-06"
+  back_over_midnight | "America/St_Johns" | "2010-11-06"
+}
+
+type MinutesToMidnight = Int where 1 <= it <= 24 * 60
+type MinutesLate = Int where 0 <= it <= 58  // It may take the watcher another to wake.
+
+test "at any time of day, reports that are up to an hour late end on one day after another" (
+  change: ClockChange,
+  to_midnight: MinutesToMidnight,
+  late: MinutesLate,
+) with scenarios {
+  minutes = 24 * 60 - to_midnight
+  at = TimeOfDay { hour: minutes / 60, minute: minutes % 60, second: 0, ms: 0 }
+  there = tzdata.load(change.zone_name) else panic("the test's zone exists")
+  first = Date.parse(change.date) else panic("the test's date is valid")
+  with_files([("rack/sda.history", "")], () => {
+    set_time_zone(change.zone_name)
+    move_clock(there.start_of_day(first) - 10s - Clock.now())
+    watcher = start_command("watch rack --at {at}")
+    wait(1s)
+
+    var expected = last_days(watcher)
+    for day in 0..4 {
+      due = Mornings { local: there, at }.around(Clock.now()).1
+      move_clock(due + 1m * late - Clock.now())
+      wait(1m + 1s)
+      expected.push("{first.plus_days(day - 1) else panic("the date is in range")}")
+    }
+
+    expect last_days(watcher) == expected
+  })
+}
