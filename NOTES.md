@@ -10,7 +10,7 @@ That gives the ticket's marks whenever the watcher's last report was for one day
 2. A window with a missing reading never counts as growth, and a torn last line is never taken for a reading. Two lines that have run together never give a day another day's count, or one that's cut short.
 3. Growth is never negative. A count that drops starts a new baseline.
 4. A crash of the library never changes a report, including its growing drives, its marks, its drops and its reasons for not judging one, and doesn't stop the watcher.
-5. However long the watcher has run, its report is the one that a fresh run over the same files would print, marks and all.
+5. However long the watcher has run, its report is the one that a fresh run over the same files would print for the same last day, marks and all.
 6. A span's counts never shrink as the span widens.
 7. No warning is left off the list, the fastest growth comes first, and a drive that couldn't be judged is named, even if it's also growing.
 8. Every drive whose total reaches the number that `--growing` sets is in exactly one of the two ranked tables, and no drive is listed as growing on less.
@@ -28,4 +28,5 @@ That gives the ticket's marks whenever the watcher's last report was for one day
 - If a line is torn after its count and the following space, and runs into a line that has no count, it gives its own day that count. It can't be told from a line with a field that ends with a date.
 - A history file may be a link, but not one that leads out of the folder.
 - If a morning's report can't be made, the watcher says why and tries again each minute. It exits with 2 if it can't write its output, or if its very first try can't list the folder or finds no history there.
-- If the clock is set to another day, the time zone is changed, or the machine sleeps through a morning, the watcher prints one report for the day that it now is. If the zone can no longer be read, it says so and keeps to the last one.
+- If the clocks skip the time that `--at` gives, the report comes due as much later as they jumped, but still counts as due on its own date, even if that's then past. If they show the time twice, it comes due at the first.
+- If the clock is set to another day, the time zone is changed, or the machine sleeps through a morning, the watcher prints one report. It counts as the latest morning's by the clock as it now is, so it ends yesterday unless that came due within the last hour. If the zone can no longer be read, it says so and keeps to the last one.

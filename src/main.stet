@@ -113,7 +113,9 @@ fn watch(folder: Path, window_days: trend.WindowDays, threshold: Threshold, at: 
     now = Clock.now()
     (this_morning, next_morning) = schedule.around(now)
     if reported != this_morning {
-      period = Period.ending(yesterday(schedule.local, now), window_days)
+      is_first = reported is none
+      last_day = if is_first { yesterday(schedule.local, now) } else { schedule.last_day(now) }
+      period = Period.ending(last_day, window_days)
       made: Report? = drives.report(grants.readable(folder), period) catch e {
         // A folder that can't be read at the start, or has no histories, is probably the wrong one.
         if is_starting and e is io.Error(_) | rack.NoHistories(_) { fail e }

@@ -919,3 +919,30 @@ test "at any time of day, reports that are up to an hour late end on one day aft
     expect last_days(watcher) == expected
   })
 }
+
+test "a watcher's first report ends yesterday, even just after one was due" with scenarios {
+  with_files([("rack/sda.history", "")], () => {
+    move_clock(15h + 10m)
+    watcher = start_command("watch rack --at 23:30")
+    wait(1m)
+    expect last_days(watcher) == ["2027-03-01"]
+  })
+}
+
+test "a report that's tried again after midnight keeps its day, unless it's over an hour late"
+    with scenarios {
+  (missing_for, last_day) = each((45m, "2027-02-28"), (65m, "2027-03-01"))
+  drive = until_yesterday([0, 0, 1, 3, 6])
+  with_files([("rack/sda.history", drive)], () => {
+    watcher = start_command("watch rack --window 1 --at 23:30")
+    wait(1m)
+    first = watcher.stdout()
+    remove_file("rack/sda.history")
+    wait(14h + 29m + missing_for)
+    write_file("rack/sda.history", drive)
+    wait(2m)
+
+    fresh = run_command("report rack --window 1 --through {last_day}").stdout
+    expect watcher.stdout() == "{first}{fresh}\n"
+  })
+}

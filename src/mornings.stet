@@ -1,4 +1,4 @@
-// Works out when the watcher's reports are due.
+// Works out when the watcher's reports are due, and the day that each ends on.
 import time { Date, TimeOfDay }
 import zone { LocalTime, Zone }
 
@@ -8,12 +8,27 @@ pub data Mornings { local: Zone, at: TimeOfDay }
 pub fn Mornings.around(self, now: Moment) -> (Moment, Moment) {
   claim result.0 <= now < result.1
 
+  date = @latest_date(now)
+  (@on(date), @on(days_after(date, 1)))
+}
+
+// Returns the last day of the latest morning's report, if it's made now. For an hour that goes by
+// the morning's own date, so that no day is skipped if midnight passes meanwhile.
+pub fn Mornings.last_day(self, now: Moment) -> Date {
+  date = @latest_date(now)
+  if now - @on(date) <= 1h { days_after(date, -1) } else { yesterday(@local, now) }
+}
+
+// Returns the date of the last morning that has come by `now`.
+fn Mornings.latest_date(self, now: Moment) -> Date {
+  claim @on(result) <= now < @on(days_after(result, 1))
+
   // Around a change of the clocks, one date's morning can fall on another, so this searches.
   var date = @local.to_local(now).date
   while @on(date) > now { date = days_after(date, -1) }
   while @on(days_after(date, 1)) <= now { date = days_after(date, 1) }
 
-  (@on(date), @on(days_after(date, 1)))
+  date
 }
 
 // Each date has one morning, even if the clocks skip that time or show it twice.
@@ -25,7 +40,8 @@ fn Mornings.on(self, date: Date) -> Moment {
   }
 }
 
-// Returns the last day of a report that's made now. Today's readings may not have been taken yet.
+// Returns the last day of any other report that's made now. Today's readings may not have been
+// taken yet.
 pub fn yesterday(local: Zone, now: Moment) -> Date { days_after(local.to_local(now).date, -1) }
 
 fn days_after(date: Date, days: Int) -> Date {

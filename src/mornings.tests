@@ -22,6 +22,18 @@ test "a time that the clocks show twice comes once" {
     == (moment("2027-10-31T02:30:00+02:00"), moment("2027-11-01T02:30:00+01:00"))
 }
 
+test "a report goes by the date that it was due on for an hour, and then ends yesterday" {
+  mornings = Mornings { local: berlin(), at: TimeOfDay { hour: 23, minute: 30, second: 0, ms: 0 } }
+  (now, last_day) = each(
+    ("2027-01-07T23:30:00+01:00", "2027-01-06"),
+    ("2027-01-08T00:00:00+01:00", "2027-01-06"),
+    ("2027-01-08T00:30:00+01:00", "2027-01-06"),
+    ("2027-01-08T00:30:00.001+01:00", "2027-01-07"),
+    ("2027-01-08T23:29:59+01:00", "2027-01-07"),
+  )
+  expect "{mornings.last_day(moment(now))}" == last_day
+}
+
 test "yesterday goes by the local date" {
   expect "{yesterday(berlin(), moment("2027-01-06T23:30:00Z"))}" == "2027-01-06"
 }
