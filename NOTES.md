@@ -1,10 +1,5 @@
 # Notes
 
-## Open question
-**Should a watcher's marks be allowed to differ from a fresh run's?** The ticket on new drives has the watcher mark them against the report that it printed the morning before. But SPEC.md and rule 5 say that a report always matches a fresh run's over the same files, and a fresh run can't know what was printed. The ticket doesn't lift that rule, so it's kept: every morning, the watcher goes by the report for one day earlier, worked out from the files as they are now, just as `report` does.
-
-That gives the ticket's marks whenever the watcher's last report was for one day earlier, and the files still give the same tables for that day. They can differ if a reading comes late, an old line is mended, a history is added or becomes readable, or a morning is skipped or repeated. The cost is that **a drive can reach a table without ever being marked**. If Monday's reading comes after Tuesday's report and flags the drive, Wednesday's report flags it for the first time, but unmarked. To mark it, SPEC.md and rule 5 would have to leave out the marks, which would then depend on when the watcher was started.
-
 ## Rules that must always hold
 1. A drive is flagged when, and only when, its growth rose in each of three consecutive windows of equal length.
 2. A window with a missing reading never counts as growth, and a torn last line is never taken for a reading. Two lines that have run together never give a day another day's count, or one that's cut short.

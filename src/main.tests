@@ -743,7 +743,6 @@ test "while readings come on time, the watcher marks what moved up from its last
   })
 }
 
-// NOTES.md has the open question about this.
 test "after a late or mended reading, the watcher's marks are still a fresh run's" with scenarios {
   // The drive is flagged on the second morning. By then the first has to be judged differently.
   cases: [(List<u32?>, List<u32?>, Bool); 2] = [
