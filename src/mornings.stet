@@ -40,8 +40,7 @@ fn Mornings.on(self, date: Date) -> Moment {
   }
 }
 
-// Returns the last day of any other report that's made now. Today's readings may not have been
-// taken yet.
+// Returns a report's usual last day. Today's readings may not have been taken yet.
 pub fn yesterday(local: Zone, now: Moment) -> Date { days_after(local.to_local(now).date, -1) }
 
 fn days_after(date: Date, days: Int) -> Date {

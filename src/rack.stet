@@ -41,10 +41,10 @@ pub fn Rack.new(folder: Path) -> Rack { Rack { folder, indexes: Map() } }
 pub fn Rack.report(edit self, grant: grants.Readable, period: Period) -> Report {
   claim if succeeds { result.period == period }
 
-  // One history is enough for a report, whatever it holds.
+  // A report has a drive, and one history is enough for it, whatever that holds.
   claim if succeeds { result.surveyed.size + result.unreadable.size > 0 }
   claim if fails NoHistories(_) {
-    any drive_names(_) returned names { names.is_empty() }
+    any drive_names(folder) returned names { folder == @folder and names.is_empty() }
   }
 
   // Each history file's drive is in the report once, and nothing else is.
