@@ -104,6 +104,8 @@ fn fresh_report() -> Text {
 const all_faults: List<Fault> = Call.all.map(call => Fault.crashes(call)) + [Fault.forgets]
 
 test "crashes in any of the library's calls don't change a report, or the next one" {
+  set_time_limit(120s)
+
   expected = fresh_report()
   expect expected.contains("2 of 2 drives flagged") and expected.count("  new\n") == 1
 
