@@ -2,18 +2,14 @@
 
 ## Rules that must always hold
 1. A drive is flagged when, and only when, its growth rose in each of three consecutive windows of equal length.
-2. A window with a missing reading never counts as growth, and a torn last line is never taken for a reading. Two lines that have run together never give a day another day's count, or one that's cut short.
-3. Growth is never negative. A count that drops starts a new baseline.
-4. A crash of the library never changes a report, including its growing drives, its marks, its drops and its reasons for not judging one, and doesn't stop the watcher.
-5. However long the watcher has run, its report is the one that a fresh run over the same files would print for the same last day, marks and all.
+2. A window with a missing reading never counts as growth, so it adds nothing to a total or a rank.
+3. A torn last line is never taken for a reading. Two lines that have run together never give a day another day's count, or one that's cut short.
+4. Growth is never negative. A count that drops starts a new baseline, and a drive is under "Count dropped" when, and only when, its count dropped in the report's days.
+5. Every report is the one that a fresh run over the same files would print for the same last day, however long the watcher has run and whenever the library has crashed. A crash doesn't stop the watcher.
 6. A span's counts never shrink as the span widens.
-7. No warning is left off the list, the fastest growth comes first, and a drive that couldn't be judged is named, even if it's also growing.
-8. Every drive whose total reaches the number that `--growing` sets is in exactly one of the two ranked tables, and no drive is listed as growing on less.
-9. A window with a missing reading adds nothing to a total or a rank.
-10. A drive is marked `new` when, and only when, it has moved up since the report for one day earlier: into the flagged table from anywhere else, or into the growing table from neither. If there can be no such report, every ranked drive is new.
-11. With its marks taken off, a report is exactly what it would be without them.
-12. No report is made on no drives.
-13. A drive is under "Count dropped" when, and only when, its count dropped in the report's days.
+7. No drive is left off a list that it belongs in. Every flagged drive is ranked, with the fastest growth first. Any other is listed as growing when, and only when, its total reaches the number that `--growing` sets. A drive that couldn't be judged is named, even if it's also growing.
+8. A drive is marked `new` when, and only when, it has moved up since the report for one day earlier: into the flagged table from anywhere else, or into the growing table from neither. If there can be no such report, every ranked drive is new.
+9. No report is made on no drives.
 
 ## Other rules
 - `--growing` is read as a 64-bit integer, as `--window` is, so it's refused above 9,223,372,036,854,775,807. No total can come near that.
