@@ -615,6 +615,155 @@ test "two lines that have run together are damaged, though their fields hold dat
   expect_report(rack, "--window 1", expected)
 }
 
+test "a drive is in every list that applies to it" with scenarios {
+  rack: List<(Str, Text)> = [
+    ("rising.history", history("2027-01-06", [0, 0, 1, 3, 6, 10])),
+    ("reset.history", history("2027-01-06", [7, 90, 0, 1, 3, 6])),
+    ("messy.history", history("2027-01-06", [0, 40, 0, none, 5, 25])),
+    ("quiet.history", history("2027-01-06", [4, 4, 4, 4, 4, 4])),
+  ]
+  expected = """
+    Reallocated sectors through 2027-01-06: 2 of 4 drives flagged, 1 growing
+
+    Growth in the 1 day up to each date:
+    Rank  Drive   2027-01-03  2027-01-04  2027-01-05  2027-01-06  Count
+       1  rising          +1          +2          +3          +4     10
+       2  reset           +0          +1          +2          +3      6  new
+
+    Growing but not flagged, in the 1 day up to each date:
+    Rank  Drive  2027-01-03  2027-01-04  2027-01-05  2027-01-06  Total  Count
+       1  messy          +0           ?           ?         +20    +20     25
+
+    Count dropped:
+    messy  from 40 to 0 on 2027-01-03
+    reset  from 90 to 0 on 2027-01-03
+
+    Not judged:
+    messy  4 of 5 readings; last gap 2027-01-04; count went from 40 to 25
+
+    """
+  expect_report(rack, "--window 1", expected)
+}
+
+test "ties go by the bytes of the drives' names" with scenarios {
+  tied = history("2027-01-06", [0, 0, 1, 3, 6])
+  rack: List<(Str, Text)> = [
+    ("sd1.history", tied),
+    ("sd2.history", tied),
+    ("sd10.history", tied),
+    ("sdB.history", tied),
+    ("sda.history", tied),
+    ("bay 7.history", tied),
+    ("sd.x.history", tied),
+    ("sd-x.history", tied),
+    ("Z.history", tied),
+    ("top.history", history("2027-01-06", [0, 0, 1, 3, 7])),
+    ("fell.history", history("2027-01-06", [0, 5, 6, 8, 12])),
+  ]
+  expected = """
+    Reallocated sectors through 2027-01-06: 10 of 11 drives flagged, 1 growing
+
+    Growth in the 1 day up to each date:
+    Rank  Drive  2027-01-03  2027-01-04  2027-01-05  2027-01-06  Count
+       1  top            +0          +1          +2          +4      7  new
+       2  Z              +0          +1          +2          +3      6  new
+       3  bay 7          +0          +1          +2          +3      6  new
+       4  sd-x           +0          +1          +2          +3      6  new
+       5  sd.x           +0          +1          +2          +3      6  new
+       6  sd1            +0          +1          +2          +3      6  new
+       7  sd10           +0          +1          +2          +3      6  new
+       8  sd2            +0          +1          +2          +3      6  new
+       9  sdB            +0          +1          +2          +3      6  new
+      10  sda            +0          +1          +2          +3      6  new
+
+    Growing but not flagged, in the 1 day up to each date:
+    Rank  Drive  2027-01-03  2027-01-04  2027-01-05  2027-01-06  Total  Count
+       1  fell           +5          +1          +2          +4    +12     12  new
+
+    """
+  expect_report(rack, "--window 1", expected)
+}
+
+test "CR LF, tabs and blank lines are read, and a damaged day can be written again" with scenarios {
+  crlf = history("2027-01-06", [1, 2, 4, 7, 11]).replace(" temperature=34\n", "\r\n")
+  tabs = history("2027-01-06", [0, 0, 1, 3, 8])
+    .replace(" temperature=34", "")
+    .replace(" ", "\tstatus=ok\t")
+  steady = history("2027-01-05", [3, 3, 3, 3])
+  mended = history("2027-01-04", [0, 20, 40])
+    + "2027-01-05 reallocated=-1\n"
+    + history("2027-01-06", [60, 80])
+  rack: List<(Str, Text)> = [
+    ("crlf.history", crlf),
+    ("tabs.history", "\n{tabs}\n"),
+    ("no-such-day.history", "{steady}2027-02-30 reallocated=3\n"),
+    ("too-big.history", "{steady}2027-01-06 reallocated=4294967296\n"),
+    ("mended.history", mended),
+  ]
+  expected = """
+    Reallocated sectors through 2027-01-06: 2 of 5 drives flagged, 1 growing
+
+    Growth in the 1 day up to each date:
+    Rank  Drive  2027-01-03  2027-01-04  2027-01-05  2027-01-06  Count
+       1  tabs           +0          +1          +2          +5      8  new
+       2  crlf           +1          +2          +3          +4     11  new
+
+    Growing but not flagged, in the 1 day up to each date:
+    Rank  Drive   2027-01-03  2027-01-04  2027-01-05  2027-01-06  Total  Count
+       1  mended         +20         +20         +20         +20    +80     80
+
+    Not judged:
+    no-such-day  4 of 5 readings; last gap 2027-01-06; line 5 is damaged
+    too-big      4 of 5 readings; last gap 2027-01-06; line 5 is damaged
+
+    """
+  expect_report(rack, "--window 1", expected)
+}
+
+test "a total can be more than the largest count" with scenarios {
+  most = u32.max_value()
+  rack: List<(Str, Text)> = [
+    ("swings.history", history("2027-01-06", [0, most, 0, most, 0, most, 0, most, most])),
+    ("full.history", history("2027-01-06", [most; 9])),
+  ]
+  expected = """
+    Reallocated sectors through 2027-01-06: 0 of 2 drives flagged, 1 growing
+
+    Growing but not flagged, in the 2 days up to each date:
+    Rank  Drive    2026-12-31   2027-01-02   2027-01-04   2027-01-06         Total       Count
+       1  swings  +4294967295  +4294967295  +4294967295  +4294967295  +17179869180  4294967295
+
+    Count dropped:
+    swings  from 4294967295 to 0 on 2027-01-04
+
+    """
+  expect_report(rack, "--window 2", expected)
+}
+
+test "a leap day needs a reading like any other" with scenarios {
+  leap = history("2028-03-03", [0, 0, 0, 0, 1, 1, 1, 2, 3, 3, 4, 5, 6])
+  skips = history("2028-03-03", [0, 0, 0, 0, 5, 5, 10, 15, 20, none, 25, 25, 25])
+  expected = """
+    Reallocated sectors through 2028-03-03: 1 of 2 drives flagged, 1 growing
+
+    Growth in the 3 days up to each date:
+    Rank  Drive  2028-02-23  2028-02-26  2028-02-29  2028-03-03  Count
+       1  leap           +0          +1          +2          +3      6  new
+
+    Growing but not flagged, in the 3 days up to each date:
+    Rank  Drive  2028-02-23  2028-02-26  2028-02-29  2028-03-03  Total  Count
+       1  skips          +0         +10           ?           ?    +10     25
+
+    Not judged:
+    skips  12 of 13 readings; last gap 2028-02-29; count went from 0 to 25
+
+    """
+  with_files([("rack/leap.history", leap), ("rack/skips.history", skips)], () => {
+    expect run_command("report rack --through 2028-03-03 --window 3")
+      == CommandResult { stdout: expected }
+  })
+}
+
 test "a wrong command line or a missing folder gives no report" with scenarios {
   (arguments, message) = each(
     ("report nowhere", "no such file or folder"),
@@ -622,6 +771,7 @@ test "a wrong command line or a missing folder gives no report" with scenarios {
     ("watch rack --at 25:00", "--at"),
     ("report rack --window 0", "must be at least 1"),
     ("report rack --window 9223372036854775807", "before the year 0"),
+    ("report rack --through 0000-01-04 --window 1", "before the year 0"),
     ("report rack --through 2027-02-30", "--through"),
     ("watch rack --growing 0", "growing"),
     ("report rack --growing 0", "growing"),
