@@ -14,7 +14,7 @@ fn with_files(files: [(Str, [u8])], scene: fn()) {
 
 fn until_yesterday(counts: [u32?]) -> Text { history("2027-02-28", counts) }
 
-test "a report ranks the accelerating drives, and names those that it can't judge" with scenarios {
+test "a report ranks the flagged drives, and names those that it can't judge" with scenarios {
   slow = until_yesterday([10, 10, 11, 13, 16])
   fast = until_yesterday([0, 1, 3, 9, 50])
   steady = until_yesterday([0, 90, 180, 270, 360])

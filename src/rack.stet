@@ -277,11 +277,10 @@ fn read_survey(index: Index, period: Period, is_torn: Bool) -> Survey {
 
   // A report can't contradict itself, as by "29 of 29 readings" for a drive that isn't judged.
   claim if succeeds {
-    (trend.verdict(period, result.windows) != :missing_readings)
-      == (result.whole.readings == period.whole().days())
+    trend.is_judged(period, result.windows) == (result.whole.readings == period.whole().days())
   }
 
-  claim if succeeds and trend.verdict(period, result.windows) != :missing_readings {
+  claim if succeeds and trend.is_judged(period, result.windows) {
     result.windows.sum(window => window.growth) == result.whole.growth
   }
 

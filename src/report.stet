@@ -2,7 +2,7 @@
 import time { Date }
 import unicode
 import ./index { Counts, Drop, Span }
-import ./trend { Period, Threshold, Verdict, window_count }
+import ./trend { Period, Standing, Threshold, window_count }
 
 // What one drive's index says about a period, and how the history that it was built from ends.
 pub data Survey {
@@ -19,65 +19,60 @@ pub data Surveyed { name: Text, survey: Survey }
 pub data Unreadable { name: Text, reason: Text }
 pub data Report { period: Period, surveyed: List<Surveyed> = [], unreadable: List<Unreadable> = [] }
 
-fn Surveyed.verdict(self, period: Period) -> Verdict { trend.verdict(period, @survey.windows) }
+fn Surveyed.is_judged(self, period: Period) -> Bool { trend.is_judged(period, @survey.windows) }
 fn Surveyed.total(self, period: Period) -> Int { trend.total(period, @survey.windows) }
-fn Surveyed.latest_growth(self) -> Size { @survey.windows[window_count - 1].growth }
+
+fn Surveyed.standing(self, period: Period, threshold: Threshold) -> Standing {
+  trend.standing(period, @survey.windows, threshold)
+}
 
 fn Surveyed.is_new(self, period: Period, threshold: Threshold) -> Bool {
   trend.is_new(period, @survey.windows, @survey.earlier_windows, threshold)
 }
 
-// Returns the flagged drives, with the fastest growth first. Ties go by name.
-fn warnings(period: Period, drives: [Surveyed]) -> List<Surveyed> {
+// A standing that has a table.
+type Ranked = Standing where it != :unranked
+
+// Returns the drives that have this standing, in the order of their table.
+fn Report.ranked(self, standing: Ranked, threshold: Threshold) -> List<Surveyed> {
   claim is_permutation(
     result,
-    drives.filter(drive => trend.verdict(period, drive.survey.windows) == :accelerating),
+    @surveyed.filter(drive => trend.standing(@period, drive.survey.windows, threshold) == standing),
   )
-  claim every i in 1..result.size {
-    result[i - 1].survey.windows[3].growth >= result[i].survey.windows[3].growth
-  }
+  claim every i in 1..result.size { is_in_order(@period, standing, result[i - 1], result[i]) }
 
-  claim every i in 1..result.size {
-    if result[i - 1].survey.windows[3].growth == result[i].survey.windows[3].growth {
-      result[i - 1].name <= result[i].name
-    }
-  }
-
-  flagged = drives.filter(drive => drive.verdict(period) == :accelerating)
-  flagged.sorted_by(drive => (-drive.latest_growth(), drive.name[..]))
+  drives = @surveyed.filter(drive => drive.standing(@period, threshold) == standing)
+  drives.sorted_by(drive => (-drive.ranked_growth(@period, standing), drive.name[..]))
 }
 
-// Returns the growing drives, with the largest total first. Ties go by name.
-fn growing_drives(period: Period, drives: [Surveyed], threshold: Threshold) -> List<Surveyed> {
-  claim is_permutation(result, drives.filter(drive => {
-    trend.verdict(period, drive.survey.windows) != :accelerating
-      and trend.total(period, drive.survey.windows) >= threshold
-  }))
+// Returns the growth that the drive is ranked by.
+fn Surveyed.ranked_growth(self, period: Period, standing: Ranked) -> Int {
+  if standing == :flagged { @survey.windows[window_count - 1].growth } else { @total(period) }
+}
 
-  claim every i in 1..result.size { result[i - 1].total(period) >= result[i].total(period) }
-  claim every i in 1..result.size {
-    if result[i - 1].total(period) == result[i].total(period) {
-      result[i - 1].name <= result[i].name
-    }
+// Flagged drives go by the last window's growth, and growing ones by their total. The largest comes
+// first, and ties go by name.
+spec fn is_in_order(period: Period, standing: Standing, above: Surveyed, below: Surveyed) -> Bool {
+  lead = if standing == :flagged {
+    above.survey.windows[3].growth - below.survey.windows[3].growth
+  } else {
+    trend.total(period, above.survey.windows) - trend.total(period, below.survey.windows)
   }
 
-  growing = drives.filter(drive => trend.is_growing(period, drive.survey.windows, threshold))
-  growing.sorted_by(drive => (-drive.total(period), drive.name[..]))
+  lead > 0 or (lead == 0 and above.name <= below.name)
 }
 
 // No drive that lost enough sectors falls between the two tables, or is in both. No other drive is
 // called growing.
-pub proof fn ranked_once(
-  period: Period,
-  drives: [Surveyed],
-  threshold: Threshold,
-  drive: Surveyed,
-) {
-  require drives.has(drive)
-  claim if trend.total(period, drive.survey.windows) >= threshold {
-    warnings(period, drives).has(drive) != growing_drives(period, drives, threshold).has(drive)
+pub proof fn ranked_once(report: Report, threshold: Threshold, drive: Surveyed) {
+  require report.surveyed.has(drive)
+
+  spec is_flagged = report.ranked(:flagged, threshold).has(drive)
+  spec is_growing = report.ranked(:growing, threshold).has(drive)
+  claim if trend.total(report.period, drive.survey.windows) >= threshold {
+    is_flagged != is_growing
   } else {
-    not growing_drives(period, drives, threshold).has(drive)
+    not is_growing
   }
 }
 
@@ -94,38 +89,37 @@ pub proof fn new_if_moved_up(
   require report.period.day_earlier() == earlier_report.period
   require drive.survey.earlier_windows == earlier.survey.windows
 
-  spec is_flagged = warnings(report.period, report.surveyed).has(drive)
-  spec is_growing = growing_drives(report.period, report.surveyed, threshold).has(drive)
-  spec was_flagged = warnings(earlier_report.period, earlier_report.surveyed).has(earlier)
-  spec was_growing =
-    growing_drives(earlier_report.period, earlier_report.surveyed, threshold).has(earlier)
+  spec is_flagged = report.ranked(:flagged, threshold).has(drive)
+  spec is_growing = report.ranked(:growing, threshold).has(drive)
+  spec was_flagged = earlier_report.ranked(:flagged, threshold).has(earlier)
+  spec was_growing = earlier_report.ranked(:growing, threshold).has(earlier)
   claim drive.is_new(report.period, threshold)
     == ((is_flagged and not was_flagged) or (is_growing and not was_flagged and not was_growing))
 }
 
 pub fn Report.text(self, threshold: Threshold) -> Text {
   // No table is left out, unless it has no drives.
-  claim if not warnings(@period, @surveyed).is_empty() {
+  claim if not @ranked(:flagged, threshold).is_empty() {
     result.contains(
       unicode.format_table(
         with_marks(
-          warning_rows(@period, warnings(@period, @surveyed)),
+          flagged_rows(@period, @ranked(:flagged, threshold)),
           @period,
-          warnings(@period, @surveyed),
+          @ranked(:flagged, threshold),
           threshold,
         ),
-        warning_columns,
+        flagged_columns,
       )
     )
   }
 
-  claim if not growing_drives(@period, @surveyed, threshold).is_empty() {
+  claim if not @ranked(:growing, threshold).is_empty() {
     result.contains(
       unicode.format_table(
         with_marks(
-          growing_rows(@period, growing_drives(@period, @surveyed, threshold)),
+          growing_rows(@period, @ranked(:growing, threshold)),
           @period,
-          growing_drives(@period, @surveyed, threshold),
+          @ranked(:growing, threshold),
           threshold,
         ),
         growing_columns,
@@ -141,19 +135,19 @@ pub fn Report.text(self, threshold: Threshold) -> Text {
     result.ends_with(unicode.format_table(@unjudged_rows(), []))
   }
 
-  flagged = warnings(@period, @surveyed)
-  growing = growing_drives(@period, @surveyed, threshold)
-  total = @surveyed.size + @unreadable.size
+  flagged = @ranked(:flagged, threshold)
+  growing = @ranked(:growing, threshold)
+  drive_count = @surveyed.size + @unreadable.size
   var text = "Reallocated sectors through {Date.from_day_number(@period.last_day)}: "
-  text.add("{flagged.size.with_commas()} of {total.with_noun("drive", "drives")} flagged")
+  text.add("{flagged.size.with_commas()} of {drive_count.with_noun("drive", "drives")} flagged")
   if not growing.is_empty() { text.add(", {growing.size.with_commas()} growing") }
   text.add("\n")
 
   days = @period.window_days.with_noun("day", "days")
   if not flagged.is_empty() {
     text.add("\nGrowth in the {days} up to each date:\n")
-    rows = with_marks(warning_rows(@period, flagged), @period, flagged, threshold)
-    text.add(unicode.format_table(rows, warning_columns))
+    rows = with_marks(flagged_rows(@period, flagged), @period, flagged, threshold)
+    text.add(unicode.format_table(rows, flagged_columns))
   }
 
   if not growing.is_empty() {
@@ -175,10 +169,10 @@ pub fn Report.text(self, threshold: Threshold) -> Text {
   text
 }
 
-const warning_columns: [unicode.Align; 7] = [:right, :left, :right, :right, :right, :right, :right]
+const flagged_columns: [unicode.Align; 7] = [:right, :left, :right, :right, :right, :right, :right]
 
 // Returns a heading, and then a row for each drive.
-fn warning_rows(period: Period, flagged: [Surveyed]) -> List<List<Text>> {
+fn flagged_rows(period: Period, flagged: [Surveyed]) -> List<List<Text>> {
   claim result.size == flagged.size + 1 and every row in result { row.size == 7 }
   claim every i in 0..flagged.size {
     result[i + 1][0] == "{i + 1}"
@@ -313,13 +307,13 @@ fn Report.unjudged_rows(self) -> List<List<Text>> {
   claim every row in result { row.size == 2 }
   claim result.map(row => row[0])
     == @surveyed
-        .filter(drive => trend.verdict(@period, drive.survey.windows) == :missing_readings)
+        .filter(drive => not trend.is_judged(@period, drive.survey.windows))
         .map(drive => drive.name)
       + @unreadable.map(drive => drive.name)
 
   var rows = List<List<Text>>()
   for drive in @surveyed {
-    if drive.verdict(@period) != :missing_readings { continue }
+    if drive.is_judged(@period) { continue }
     rows.push([drive.name, drive.survey.reasons(@period)])
   }
 

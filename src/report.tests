@@ -57,7 +57,8 @@ test "growing drives are ranked by the total of their complete windows, and ties
     gappy,
     drive("sda", [12, 0, 0, 0]),
   ]
-  expect growing_drives(weeks(), drives, 10).map(listed => listed.name)
+  expect Report { period: weeks(), surveyed: drives }.ranked(:growing, 10)
+      .map(listed => listed.name)
     == ["sda", "gappy", "sdc", "sdb"]
   expect growing_rows(weeks(), [gappy])[1] == ["1", "gappy", "+5", "?", "+3", "+3", "+11", "100"]
 }

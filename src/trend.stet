@@ -1,4 +1,4 @@
-// Decides whether a drive's growth is accelerating, or is large enough to show anyway.
+// Decides a drive's standing: whether it's flagged, or is growing enough to show anyway.
 import time { Date, DayNumber }
 import ./index { Counts, Span }
 
@@ -67,24 +67,12 @@ pub fn Period.is_complete(self, window: Counts) -> Bool {
   window.readings == @window_days + 1
 }
 
-pub type Verdict = accelerating | not_accelerating | missing_readings
+// Whether a drive has every reading that it takes to flag it or clear it. Here and below, `windows`
+// has its counts for each of `period.windows()`.
+pub fn is_judged(period: Period, windows: [Counts; window_count]) -> Bool {
+  claim result == every i in 0..window_count { windows[i].readings == days_in(period.windows()[i]) }
 
-// `windows` has the counts for each of `period.windows()`.
-pub fn verdict(period: Period, windows: [Counts; window_count]) -> Verdict {
-  claim (result == :missing_readings)
-    == any i in 0..window_count { windows[i].readings != days_in(period.windows()[i]) }
-  claim (result == :accelerating)
-    == (result != :missing_readings
-      and windows[0].growth < windows[1].growth < windows[2].growth < windows[3].growth)
-
-  // Nobody is sent to replace a drive that has stopped growing, or that had just one bad window.
-  claim if result == :accelerating {
-    windows[3].growth > 0 and windows.count(window => window.growth > 0) >= 3
-  }
-
-  if windows.any(window => not period.is_complete(window)) { return :missing_readings }
-  rose = every i in 1..window_count { windows[i].growth > windows[i - 1].growth }
-  if rose { :accelerating } else { :not_accelerating }
+  windows.all(window => period.is_complete(window))
 }
 
 // Returns the growth in the complete windows.
@@ -99,8 +87,23 @@ pub fn total(period: Period, windows: [Counts; window_count]) -> Int {
 // The total from which a drive that isn't flagged counts as growing.
 pub type Threshold = Int where it >= 1, "must be at least 1"
 
-pub fn is_growing(period: Period, windows: [Counts; window_count], threshold: Threshold) -> Bool {
-  verdict(period, windows) != :accelerating and total(period, windows) >= threshold
+// Which ranked table a drive is in, from the lowest up. One that isn't judged can still be growing.
+pub type Standing = unranked | growing | flagged
+
+pub fn standing(period: Period, windows: [Counts; window_count], threshold: Threshold) -> Standing {
+  claim (result == :flagged)
+    == (is_judged(period, windows)
+      and windows[0].growth < windows[1].growth < windows[2].growth < windows[3].growth)
+  claim (result == :growing) == (result != :flagged and total(period, windows) >= threshold)
+
+  // Nobody is sent to replace a drive that has stopped growing, or that had just one bad window.
+  claim if result == :flagged {
+    windows[3].growth > 0 and windows.count(window => window.growth > 0) >= 3
+  }
+
+  rose = every i in 1..window_count { windows[i].growth > windows[i - 1].growth }
+  if rose and is_judged(period, windows) { return :flagged }
+  if total(period, windows) >= threshold { :growing } else { :unranked }
 }
 
 // Whether a drive has moved up into the flagged table or the growing one since the report for one
@@ -113,12 +116,12 @@ pub fn is_new(
 ) -> Bool {
   // With no earlier report, every ranked drive is new.
   claim if earlier is none {
-    result == (verdict(period, windows) == :accelerating or is_growing(period, windows, threshold))
+    result == (standing(period, windows, threshold) != :unranked)
   }
 
   // Nobody is told again about a drive that was flagged already, or that's just as it was.
   claim if earlier is some(counts)
-      and (verdict(period, counts) == :accelerating or counts == windows) {
+      and (standing(period, counts, threshold) == :flagged or counts == windows) {
     not result
   }
 
@@ -126,24 +129,19 @@ pub fn is_new(
   Int(standing(period, windows, threshold)) > Int(was)
 }
 
-type Standing = unranked | growing | flagged  // from the lowest up
-
-fn standing(period: Period, windows: [Counts; window_count], threshold: Threshold) -> Standing {
-  if verdict(period, windows) == :accelerating { return :flagged }
-  if is_growing(period, windows, threshold) { :growing } else { :unranked }
-}
-
 // Whatever a window with a missing reading seems to have grown by, it changes nothing.
 pub proof fn gaps_add_nothing(
   period: Period,
   a: [Counts; window_count],
   b: [Counts; window_count],
+  threshold: Threshold,
 ) {
   require every i in 0..window_count {
     a[i] == b[i] or (a[i].readings <= period.window_days and b[i].readings <= period.window_days)
   }
 
-  claim total(period, a) == total(period, b) and verdict(period, a) == verdict(period, b)
+  claim total(period, a) == total(period, b) and is_judged(period, a) == is_judged(period, b)
+  claim standing(period, a, threshold) == standing(period, b, threshold)
 }
 
 spec fn days_in(span: Span) -> Int { span.last - span.first + 1 }

@@ -27,26 +27,27 @@ test "a day earlier, the windows are as long, unless they no longer fit in the c
 }
 
 test "three rises are flagged" {
-  expect verdict(weeks(), complete_weeks([0, 1, 2, 3])) == :accelerating
-  expect verdict(weeks(), complete_weeks([5, 6, 20, 21])) == :accelerating
+  expect standing(weeks(), complete_weeks([0, 1, 2, 3]), 10) == :flagged
+  expect standing(weeks(), complete_weeks([5, 6, 20, 21]), 10) == :flagged
 }
 
 test "a tie or a fall in any window isn't flagged" {
   growth: [Size; 4] =
     each([0, 0, 0, 0], [1, 1, 2, 3], [1, 2, 2, 3], [1, 2, 3, 3], [5, 1, 2, 4], [0, 0, 0, 900])
-  expect verdict(weeks(), complete_weeks(growth)) == :not_accelerating
+  windows = complete_weeks(growth)
+  expect is_judged(weeks(), windows) and standing(weeks(), windows, 10) != :flagged
 }
 
 test "one missing reading in any window leaves the drive unjudged" {
   var windows = complete_weeks([0, 1, 2, 3])
   windows[each(0..4)].readings = 7
-  expect verdict(weeks(), windows) == :missing_readings
+  expect not is_judged(weeks(), windows) and standing(weeks(), windows, 10) != :flagged
 }
 
 test "a drive is growing from the threshold up, unless it's flagged" {
-  expect is_growing(weeks(), complete_weeks([4, 3, 2, 1]), 10)
-  expect not is_growing(weeks(), complete_weeks([4, 3, 2, 1]), 11)
-  expect not is_growing(weeks(), complete_weeks([1, 2, 3, 4]), 10)
+  expect standing(weeks(), complete_weeks([4, 3, 2, 1]), 10) == :growing
+  expect standing(weeks(), complete_weeks([4, 3, 2, 1]), 11) == :unranked
+  expect standing(weeks(), complete_weeks([1, 2, 3, 4]), 10) == :flagged
 }
 
 test "a window that lacks a reading adds nothing to the total" {

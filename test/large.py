@@ -21,7 +21,7 @@ def report(*arguments, exit_code=0):
 
 
 def check_large_rack():
-    """1,000 drives have ten years of readings. One in ten is torn, and one in seven accelerates."""
+    """1,000 drives have ten years of readings. One in ten is torn, and one in seven is flagged."""
     days = [LAST_DAY - datetime.timedelta(ago) for ago in range(3652, -1, -1)]
     steady = "".join(f"{day} reallocated={n} temperature=34\n" for n, day in enumerate(days))
     rising = "".join(f"{day} reallocated={n * n} temperature=34\n" for n, day in enumerate(days))
