@@ -98,188 +98,144 @@ pub proof fn new_if_moved_up(
 }
 
 pub fn Report.text(self, threshold: Threshold) -> Text {
-  // No table is left out, unless it has no drives.
-  claim if not @ranked(:flagged, threshold).is_empty() {
-    result.contains(
-      unicode.format_table(
-        with_marks(
-          flagged_rows(@period, @ranked(:flagged, threshold)),
-          @period,
-          @ranked(:flagged, threshold),
-          threshold,
-        ),
-        flagged_columns,
-      )
-    )
-  }
+  // No table or list is left out.
+  claim result
+    == @first_line(threshold)
+      + @ranked_table(:flagged, threshold)
+      + @ranked_table(:growing, threshold)
+      + section("Count dropped", dropped_rows(@surveyed))
+      + section("Not judged", @unjudged_rows())
 
-  claim if not @ranked(:growing, threshold).is_empty() {
-    result.contains(
-      unicode.format_table(
-        with_marks(
-          growing_rows(@period, @ranked(:growing, threshold)),
-          @period,
-          @ranked(:growing, threshold),
-          threshold,
-        ),
-        growing_columns,
-      )
-    )
-  }
+  flagged = @ranked_table(:flagged, threshold)
+  growing = @ranked_table(:growing, threshold)
+  dropped = section("Count dropped", dropped_rows(@surveyed))
+  unjudged = section("Not judged", @unjudged_rows())
+  @first_line(threshold) + flagged + growing + dropped + unjudged
+}
 
-  claim if not dropped_rows(@surveyed).is_empty() {
-    result.contains(unicode.format_table(dropped_rows(@surveyed), []))
-  }
-
-  claim if not @unjudged_rows().is_empty() {
-    result.ends_with(unicode.format_table(@unjudged_rows(), []))
-  }
-
-  flagged = @ranked(:flagged, threshold)
-  growing = @ranked(:growing, threshold)
+fn Report.first_line(self, threshold: Threshold) -> Text {
+  flagged = @surveyed.count(drive => drive.standing(@period, threshold) == :flagged)
+  growing = @surveyed.count(drive => drive.standing(@period, threshold) == :growing)
   drive_count = @surveyed.size + @unreadable.size
   var text = "Reallocated sectors through {Date.from_day_number(@period.last_day)}: "
-  text.add("{flagged.size.with_commas()} of {drive_count.with_noun("drive", "drives")} flagged")
-  if not growing.is_empty() { text.add(", {growing.size.with_commas()} growing") }
-  text.add("\n")
-
-  days = @period.window_days.with_noun("day", "days")
-  if not flagged.is_empty() {
-    text.add("\nGrowth in the {days} up to each date:\n")
-    rows = with_marks(flagged_rows(@period, flagged), @period, flagged, threshold)
-    text.add(unicode.format_table(rows, flagged_columns))
-  }
-
-  if not growing.is_empty() {
-    text.add("\nGrowing but not flagged, in the {days} up to each date:\n")
-    rows = with_marks(growing_rows(@period, growing), @period, growing, threshold)
-    text.add(unicode.format_table(rows, growing_columns))
-  }
-
-  dropped = dropped_rows(@surveyed)
-  if not dropped.is_empty() {
-    text.add("\nCount dropped:\n{unicode.format_table(dropped, [])}")
-  }
-
-  unjudged = @unjudged_rows()
-  if not unjudged.is_empty() {
-    text.add("\nNot judged:\n{unicode.format_table(unjudged, [])}")
-  }
-
-  text
+  text.add("{flagged.with_commas()} of {drive_count.with_noun("drive", "drives")} flagged")
+  if growing > 0 { text.add(", {growing.with_commas()} growing") }
+  text + "\n"
 }
 
-const flagged_columns: [unicode.Align; 7] = [:right, :left, :right, :right, :right, :right, :right]
+// Returns the rows under their title, or nothing if there are none.
+fn section(title: Str, rows: [List<Text>], aligned: [unicode.Align] = []) -> Text {
+  claim if not rows.is_empty() { result.ends_with(unicode.format_table(rows, aligned)) }
 
-// Returns a heading, and then a row for each drive.
-fn flagged_rows(period: Period, flagged: [Surveyed]) -> List<List<Text>> {
-  claim result.size == flagged.size + 1 and every row in result { row.size == 7 }
-  claim every i in 0..flagged.size {
-    result[i + 1][0] == "{i + 1}"
-      and result[i + 1][1] == flagged[i].name
-      and result[i + 1][6] == "{flagged[i].survey.whole.latest}"
-  }
-
-  // Each window's growth is under the date on which that window ends.
-  claim every w in 0..window_count {
-    result[0][w + 2] == "{Date.from_day_number(period.windows()[w].last)}"
-      and every i in 0..flagged.size {
-        result[i + 1][w + 2] == "+{flagged[i].survey.windows[w].growth}"
-      }
-  }
-
-  var rows: List<List<Text>> = [heading(period, ["Count"])]
-  for position, drive in flagged {
-    var row: List<Text> = ["{position + 1}", drive.name]
-    for window in drive.survey.windows { row.push("+{window.growth}") }
-    row.push("{drive.survey.whole.latest}")
-    rows.push(row)
-  }
-
-  rows
+  if rows.is_empty() { "" } else { "\n{title}:\n{unicode.format_table(rows, aligned)}" }
 }
 
-const growing_columns: [unicode.Align; 8] = [
-  :right,
-  :left,
-  :right,
-  :right,
-  :right,
-  :right,
-  :right,
-  :right,
-]
+fn Report.ranked_table(self, standing: Ranked, threshold: Threshold) -> Text {
+  spec listed = @ranked(standing, threshold)
+  spec rows = ranked_rows(@period, standing, listed, threshold)
 
-// Returns a heading, and then a row for each drive.
-fn growing_rows(period: Period, growing: [Surveyed]) -> List<List<Text>> {
-  claim result.size == growing.size + 1 and every row in result { row.size == 8 }
-  claim every i in 0..growing.size {
-    result[i + 1][0] == "{i + 1}"
-      and result[i + 1][1] == growing[i].name
-      and result[i + 1][6] == "+{trend.total(period, growing[i].survey.windows)}"
-      and result[i + 1][7] == "{growing[i].survey.whole.latest}"
+  // It's only left out if it has no drives.
+  claim if not listed.is_empty() {
+    result.ends_with(unicode.format_table(rows, alignments(@period, standing)))
   }
 
-  // Each window is under the date on which it ends, and only shows growth if it's complete.
-  claim every w in 0..window_count {
-    result[0][w + 2] == "{Date.from_day_number(period.windows()[w].last)}"
-      and every i in 0..growing.size {
-        if period.is_complete(growing[i].survey.windows[w]) {
-          result[i + 1][w + 2] == "+{growing[i].survey.windows[w].growth}"
-        } else {
-          result[i + 1][w + 2] == "?"
-        }
-      }
-  }
+  drives = @ranked(standing, threshold)
+  if drives.is_empty() { return "" }
 
-  var rows: List<List<Text>> = [heading(period, ["Total", "Count"])]
-  for position, drive in growing {
-    var row: List<Text> = ["{position + 1}", drive.name]
-    for window in drive.survey.windows {
-      row.push(if period.is_complete(window) { "+{window.growth}" } else { "?" })
-    }
-
-    row.push("+{drive.total(period)}")
-
-    // A growing drive has a reading in the period, so this is its last by the period's end.
-    row.push("{drive.survey.whole.latest}")
-    rows.push(row)
-  }
-
-  rows
+  subject = if standing == :flagged { "Growth" } else { "Growing but not flagged," }
+  section(
+    "{subject} in the {@period.window_days.with_noun("day", "days")} up to each date",
+    ranked_rows(@period, standing, drives, threshold),
+    alignments(@period, standing),
+  )
 }
 
-// Ends each new drive's row with a mark. `rows` has a heading, and then a row for each drive. The
-// others get no cell for it, so that they aren't padded.
-fn with_marks(
-  take rows: List<List<Text>>,
+data Column { heading: Text, alignment: unicode.Align = :right }
+
+// The mark has no column, so that the rows without one aren't padded.
+fn columns(period: Period, standing: Ranked) -> List<Column> {
+  var all: List<Column> = [
+    Column { heading: "Rank" },
+    Column { heading: "Drive", alignment: :left },
+  ]
+  for window in period.windows() {
+    all.push(Column { heading: "{Date.from_day_number(window.last)}" })
+  }
+
+  if standing == :growing { all.push(Column { heading: "Total" }) }
+  all.push(Column { heading: "Count" })
+  all
+}
+
+fn alignments(period: Period, standing: Ranked) -> List<unicode.Align> {
+  columns(period, standing).map(column => column.alignment)
+}
+
+// Returns the headings, and then a row for each drive.
+fn ranked_rows(
   period: Period,
+  standing: Ranked,
   drives: [Surveyed],
   threshold: Threshold,
 ) -> List<List<Text>> {
-  require rows.size == drives.size + 1
-
-  // Nothing else is added or changed.
-  claim result.size == (old rows).size and result[0] == (old rows)[0]
-  claim every i in 0..drives.size {
-    if drives[i].is_new(period, threshold) {
-      result[i + 1] == (old rows)[i + 1] + ["new"]
-    } else {
-      result[i + 1] == (old rows)[i + 1]
-    }
+  claim result.size == drives.size + 1
+  claim result[0].size == if standing == :flagged { 7 } else { 8 }
+  claim every w in 0..window_count {
+    result[0][w + 2] == "{Date.from_day_number(period.windows()[w].last)}"
   }
 
+  claim every i in 0..drives.size {
+    result[i + 1] == drives[i].row(period, standing, i + 1, threshold)
+  }
+
+  var rows: List<List<Text>> = [columns(period, standing).map(column => column.heading)]
   for position, drive in drives {
-    if drive.is_new(period, threshold) { rows[position + 1].push("new") }
+    rows.push(drive.row(period, standing, position + 1, threshold))
   }
 
   rows
 }
 
-fn heading(period: Period, after_dates: List<Text>) -> List<Text> {
-  var cells: List<Text> = ["Rank", "Drive"]
-  for window in period.windows() { cells.push("{Date.from_day_number(window.last)}") }
-  cells + after_dates
+// Returns a cell for each of the table's columns, and then the mark if the drive is new.
+fn Surveyed.row(
+  self,
+  period: Period,
+  standing: Ranked,
+  rank: Int,
+  threshold: Threshold,
+) -> List<Text> {
+  spec width = if standing == :flagged { 7 } else { 8 }
+  claim result[0] == "{rank}" and result[1] == @name
+  claim if standing == :growing { result[6] == "+{trend.total(period, @survey.windows)}" }
+  claim result[width - 1] == "{@survey.whole.latest}"
+
+  // A window only shows growth if it's complete, as all of a flagged drive's are.
+  claim every w in 0..window_count {
+    if period.is_complete(@survey.windows[w]) {
+      result[w + 2] == "+{@survey.windows[w].growth}"
+    } else {
+      result[w + 2] == "?" and @standing(period, threshold) != :flagged
+    }
+  }
+
+  // A mark comes after those cells, and nothing else does.
+  claim if @is_new(period, threshold) {
+    result.size == width + 1 and result[width] == "new"
+  } else {
+    result.size == width
+  }
+
+  var cells: List<Text> = ["{rank}", @name]
+  for window in @survey.windows {
+    cells.push(if period.is_complete(window) { "+{window.growth}" } else { "?" })
+  }
+
+  if standing == :growing { cells.push("+{@total(period)}") }
+
+  // A ranked drive has a reading in the period, so this is its last by the period's end.
+  cells.push("{@survey.whole.latest}")
+  if @is_new(period, threshold) { cells.push("new") }
+  cells
 }
 
 // A false reading looks just like a reset, and can flag a drive or hide one. So each drive whose

@@ -60,7 +60,8 @@ test "growing drives are ranked by the total of their complete windows, and ties
   expect Report { period: weeks(), surveyed: drives }.ranked(:growing, 10)
       .map(listed => listed.name)
     == ["sda", "gappy", "sdc", "sdb"]
-  expect growing_rows(weeks(), [gappy])[1] == ["1", "gappy", "+5", "?", "+3", "+3", "+11", "100"]
+  expect ranked_rows(weeks(), :growing, [gappy], 10)[1]
+    == ["1", "gappy", "+5", "?", "+3", "+3", "+11", "100"]
 }
 
 test "the first line counts the growing drives with commas, and only if there are any" {
