@@ -54,7 +54,7 @@ claim before Indexes.last_drop(_, _, _) inside rack.catch_crash { true }
 claim before Indexes.last_damaged_line(_) inside rack.catch_crash { true }
 
 // No counts are taken from an index that has been left as it was since an earlier try or morning.
-claim before Indexes.count(_, _) inside rack.Rack.survey_after {
+claim before Indexes.count(_, _) inside rack.Rack.try_survey_once {
   Indexes.update returned _ or Indexes.rebuild returned _
 }
 

@@ -5,7 +5,7 @@ import io
 import system
 import tasks
 import ./index { Counts, Index, Indexes, NotBuilt }
-import ./report { Report, Survey, Surveyed, Unreadable }
+import ./report { Ending, Report, Survey, Surveyed, Unreadable }
 import ./trend { Period }
 
 const extension = ".history"
@@ -57,14 +57,16 @@ pub fn Rack.report(edit self, grant: grants.Readable, period: Period) -> Report 
   // Each is listed with what its own survey gave, or else that survey couldn't read the file.
   claim if succeeds {
     every drive in result.surveyed {
-      any Rack.survey_drive(_, _, name, asked) returned survey {
+      any Rack.survey_with_retries(_, _, name, asked) returned survey {
         name == drive.name and asked == period and survey == drive.survey
       }
     }
   }
 
   claim if succeeds {
-    every drive in result.unreadable { Rack.survey_drive(name: drive.name) failed io.Error(_) }
+    every drive in result.unreadable {
+      Rack.survey_with_retries(name: drive.name) failed io.Error(_)
+    }
   }
 
   // No file is read in a way that gets around the limit on its size, which main.stet claims.
@@ -80,7 +82,7 @@ pub fn Rack.report(edit self, grant: grants.Readable, period: Period) -> Report 
   for at, name in names {
     invariant is_permutation(drives_in(made), names[..at])
 
-    survey = @survey_drive(grant, name, period) catch io.Error(e) {
+    survey = @survey_with_retries(grant, name, period) catch io.Error(e) {
       made.unreadable.push(Unreadable { name, reason: "{e.reason.error()}" })
       continue
     }
@@ -116,7 +118,12 @@ fn drive_name(file_name: Str) -> Text? {
   if name.is_empty() { none } else { name }
 }
 
-fn Rack.survey_drive(edit self, grant: grants.Readable, name: Str, period: Period) -> Survey {
+fn Rack.survey_with_retries(
+  edit self,
+  grant: grants.Readable,
+  name: Str,
+  period: Period,
+) -> Survey {
   claim if succeeds { is_answer_for(period, result) }
   claim if succeeds { has_earlier_answer(period, result) }
   claim if succeeds { has_last_drop(period, result) }
@@ -128,23 +135,28 @@ fn Rack.survey_drive(edit self, grant: grants.Readable, name: Str, period: Perio
   claim before io.read(path, _) { path == history_file(old @folder, name) }
 
   // A file is only called torn if it was read and found so, and never because of a crash.
-  claim if succeeds and result.is_torn {
+  claim if succeeds and result.ending == :torn {
     any io.read(_, _) returned history { ends_torn(history) }
   }
 
-  claim if succeeds and not result.is_torn {
+  claim if succeeds and result.ending == :whole {
     Indexes.update returned _ or any io.read(_, _) returned history { not ends_torn(history) }
   }
 
   // The library can't read some files that this program can, such as links, or any file once the
   // folder has been replaced. So only our own read, below, decides that a file is unreadable.
-  updated = @survey_after(grant, name, period, update) catch glue.LibraryError(_) { none }
+  updated = @try_survey_once(grant, name, period, index => {
+    index.update(max_history_bytes)
+    Ending.whole  // The library would have crashed on a torn line.
+  }) catch glue.LibraryError(_) {
+    none
+  }
 
   if updated is some(survey) { return survey }
 
   file = history_file(@folder, name)
   for _ in 0..max_rebuilds {
-    rebuilt = @survey_after(grant, name, period, index => rebuild(index, file))
+    rebuilt = @try_survey_once(grant, name, period, index => rebuild(index, file))
     if rebuilt is some(survey) { return survey }
   }
 
@@ -153,46 +165,40 @@ fn Rack.survey_drive(edit self, grant: grants.Readable, name: Str, period: Perio
 
 fn history_file(folder: Path, name: Str) -> Path { "{folder}/{name}{extension}" }
 
-// Returns whether the file ends in a torn line. It doesn't, or the library would have crashed.
-fn update(index: Index) -> Bool {
-  index.update(max_history_bytes)
-  false
-}
-
-// The library would crash on a torn line again, so it's given just the whole ones. Returns whether
-// there was one. That goes by the bytes, since a crash can have other causes.
-fn rebuild(index: Index, file: Path) -> Bool {
+// The library would crash on a torn line again, so it's given just the whole ones. The ending goes
+// by the file's bytes, since a crash can have other causes.
+fn rebuild(index: Index, file: Path) -> Ending {
   claim before Indexes.rebuild(_, lines) {
     last io.read(path, _) returned history and path == file and lines == whole_lines(history)
   }
 
   claim if succeeds {
-    last io.read(_, _) returned history and result == ends_torn(history)
+    last io.read(_, _) returned history and (result == :torn) == ends_torn(history)
   }
 
   contents = io.read(file, max_history_bytes)
   kept = whole_lines(contents)
   index.rebuild(kept)
-  kept.size < contents.size
+  if kept.size < contents.size { :torn } else { :whole }
 }
 
 spec fn ends_torn(history: [u8]) -> Bool { history.size > 0 and history[history.size - 1] != '\n' }
 
-// Calls `build` on the drive's index, which says whether the file is torn, and then surveys it.
-// Returns none if the library crashes meanwhile, or gives counts that can't be true. A survey is
-// never pieced together from two tries.
-fn Rack.survey_after<E: Copy>(
+// Calls `build` to bring the drive's index up to date, and then asks it. Returns none if the
+// library crashes meanwhile, or gives counts that can't be true. A survey is never pieced together
+// from two tries.
+fn Rack.try_survey_once<E: Copy>(
   edit self,
   grant: grants.Readable,
   name: Str,
   period: Period,
-  build: concurrent fn(Index) -> Bool fails E,
+  build: concurrent fn(Index) -> Ending fails E,
 ) -> Survey? {
   survey: Survey? = {
     index = @indexes.get_or_insert_by(name, () => open_index(grant, name))
     catch_crash(() => {
-      is_torn = build(index)
-      read_survey(index, period, is_torn) catch NotBuilt(_) { none }
+      ending = build(index)
+      ask_index(index, period, ending) catch NotBuilt(_) { none }
     })
   } catch tasks.StopReport(_) {
     none
@@ -270,7 +276,7 @@ spec fn has_last_drop(period: Period, survey: Survey) -> Bool {
     }
 }
 
-fn read_survey(index: Index, period: Period, is_torn: Bool) -> Survey {
+fn ask_index(index: Index, period: Period, ending: Ending) -> Survey {
   claim if succeeds { is_answer_for(period, result) }
   claim if succeeds { has_earlier_answer(period, result) }
   claim if succeeds { has_last_drop(period, result) }
@@ -295,7 +301,7 @@ fn read_survey(index: Index, period: Period, is_torn: Bool) -> Survey {
     last_gap: index.last_gap(period.whole()),
     last_drop: index.last_drop(period.whole(), whole),
     last_damaged_line: index.last_damaged_line(),
-    is_torn,
+    ending,
   }
 }
 

@@ -4,6 +4,9 @@ import unicode
 import ./index { Counts, Drop, Span }
 import ./trend { Period, Standing, Threshold, window_count }
 
+// How a history ends. It's torn if its last line has no newline.
+pub type Ending = whole | torn
+
 // What one drive's index says about a period, and how the history that it was built from ends.
 pub data Survey {
   windows: [Counts; window_count],
@@ -12,7 +15,7 @@ pub data Survey {
   last_gap: Span?,
   last_drop: Drop?,
   last_damaged_line: Size?,
-  is_torn: Bool,
+  ending: Ending,
 }
 
 pub data Surveyed { name: Text, survey: Survey }
@@ -290,6 +293,6 @@ fn Survey.reasons(self, period: Period) -> Text {
   }
 
   if @last_damaged_line is some(line) { text.add("; line {line} is damaged") }
-  if @is_torn { text.add("; last line is torn") }
+  if @ending == :torn { text.add("; last line is torn") }
   text
 }

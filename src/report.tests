@@ -15,7 +15,7 @@ fn drive(name: Str, growth: [Size; 4]) -> Surveyed {
       last_gap: none,
       last_drop: none,
       last_damaged_line: none,
-      is_torn: false,
+      ending: :whole,
     },
   }
 }
