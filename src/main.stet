@@ -11,6 +11,7 @@ import tasks
 import time { Date, TimeOfDay }
 import zone
 import ./index { Indexes }
+import ./isolation
 import ./mornings { Mornings, yesterday }
 import ./rack { Rack }
 import ./report { Report }
@@ -45,13 +46,13 @@ ReportOptions is cli.Cli { through as "--through DATE" }
 WatchOptions is cli.Cli { at as "--at TIME" }
 
 // A crash of the library is a panic in the call, which only an isolated task survives.
-claim before Indexes.open(_, _) inside rack.catch_crash { true }
-claim before Indexes.update(_, _) inside rack.catch_crash { true }
-claim before Indexes.rebuild(_, _) inside rack.catch_crash { true }
-claim before Indexes.count(_, _) inside rack.catch_crash { true }
-claim before Indexes.last_gap(_, _) inside rack.catch_crash { true }
-claim before Indexes.last_drop(_, _, _) inside rack.catch_crash { true }
-claim before Indexes.last_damaged_line(_) inside rack.catch_crash { true }
+claim before Indexes.open(_, _) inside isolation.catch_crash { true }
+claim before Indexes.update(_, _) inside isolation.catch_crash { true }
+claim before Indexes.rebuild(_, _) inside isolation.catch_crash { true }
+claim before Indexes.count(_, _) inside isolation.catch_crash { true }
+claim before Indexes.last_gap(_, _) inside isolation.catch_crash { true }
+claim before Indexes.last_drop(_, _, _) inside isolation.catch_crash { true }
+claim before Indexes.last_damaged_line(_) inside isolation.catch_crash { true }
 
 // No counts are taken from an index that has been left as it was since an earlier try or morning.
 claim before Indexes.count(_, _) inside rack.Rack.try_survey_once {

@@ -2,16 +2,13 @@
 import glue
 import grants
 import io
-import system
 import tasks
-import ./index { Counts, Index, Indexes, NotBuilt }
-import ./report { Ending, Report, Survey, Surveyed, Unreadable }
+import ./histories { Ending, drive_names, ends_torn, history_file, max_history_bytes, whole_lines }
+import ./index { Index, Indexes, NotBuilt }
+import ./isolation
+import ./report { Report, Surveyed, Unreadable }
+import ./survey { Survey, ask_index, has_earlier_answer, has_last_drop, is_answer_for }
 import ./trend { Period }
-
-const extension = ".history"
-
-// There's room for thousands of years of readings, but not for a file whose size is corrupt.
-const max_history_bytes = 256 << 20
 
 // One rebuild gets past a torn line. The others are for a library that's killed meanwhile.
 const max_rebuilds = 3
@@ -97,27 +94,6 @@ spec fn drives_in(made: Report) -> [Text] {
   made.surveyed.map(drive => drive.name) + made.unreadable.map(drive => drive.name)
 }
 
-// They're sorted, so that a report doesn't depend on when each drive was first seen.
-fn drive_names(folder: Path) -> List<Text> {
-  claim if succeeds {
-    any io.list_names(listed) returned file_names {
-      listed == folder and is_permutation(result, file_names.filter_map(drive_name))
-    }
-  }
-
-  claim if succeeds { result.is_sorted() }
-
-  io.list_names(folder).filter_map(drive_name).sorted()
-}
-
-fn drive_name(file_name: Str) -> Text? {
-  claim (result is not none) == (file_name.ends_with(".history") and file_name != ".history")
-  claim if result is some(name) { file_name == "{name}.history" }
-
-  name = try file_name.strip_suffix(extension)
-  if name.is_empty() { none } else { name }
-}
-
 fn Rack.survey_with_retries(
   edit self,
   grant: grants.Readable,
@@ -163,8 +139,6 @@ fn Rack.survey_with_retries(
   fail KeepsCrashing { name }
 }
 
-fn history_file(folder: Path, name: Str) -> Path { "{folder}/{name}{extension}" }
-
 // The library would crash on a torn line again, so it's given just the whole ones. The ending goes
 // by the file's bytes, since a crash can have other causes.
 fn rebuild(index: Index, file: Path) -> Ending {
@@ -182,8 +156,6 @@ fn rebuild(index: Index, file: Path) -> Ending {
   if kept.size < contents.size { :torn } else { :whole }
 }
 
-spec fn ends_torn(history: [u8]) -> Bool { history.size > 0 and history[history.size - 1] != '\n' }
-
 // Calls `build` to bring the drive's index up to date, and then asks it. Returns none if the
 // library crashes meanwhile, or gives counts that can't be true. A survey is never pieced together
 // from two tries.
@@ -195,8 +167,11 @@ fn Rack.try_survey_once<E: Copy>(
   build: concurrent fn(Index) -> Ending fails E,
 ) -> Survey? {
   survey: Survey? = {
-    index = @indexes.get_or_insert_by(name, () => open_index(grant, name))
-    catch_crash(() => {
+    index = @indexes.get_or_insert_by(
+      name,
+      () => isolation.open_index(grant, histories.file_name_of(name)),
+    )
+    isolation.catch_crash(() => {
       ending = build(index)
       ask_index(index, period, ending) catch NotBuilt(_) { none }
     })
@@ -212,112 +187,4 @@ fn Rack.try_survey_once<E: Copy>(
   }
 
   survey
-}
-
-// Fails with a `tasks.StopReport` if the library crashes during `calls`. This has a name of its own
-// so that the claims in main.stet can refer to it.
-fn catch_crash<R: Copy + Owned, E: Copy>(calls: concurrent fn() -> R fails E) -> R {
-  tasks.isolated(calls)
-}
-
-// An isolated task's result is copied, and an index can't be, so a new one is passed out in this.
-shared port Handover = Slot { put, take_out }
-
-type Slot { index: Index? = none }
-
-fn Slot.put(edit self, take index: Index) { @index = index }
-fn Slot.take_out(edit self) -> Index? { @index.take() }
-
-// This can't use `reopen.after_crash`, which has to run in main's own task. A crash of the library
-// during that call would end the program.
-fn open_index(grant: grants.Readable, name: Str) -> Index {
-  file_name = system.raw_name_bytes("{name}{extension}")
-  with Handover = Slot {} {
-    catch_crash(() => Handover.put(Index.open(grant, file_name)))
-    Handover.take_out() else panic("the task filled the slot")
-  }
-}
-
-// Whether one answer from the library gave these counts, for the period's windows and its whole.
-spec fn is_answer_for(period: Period, survey: Survey) -> Bool {
-  any Indexes.count(_, spans) returned counts {
-    spans.size == 5
-      and counts.size == 5
-      and (every i in 0..trend.window_count {
-        spans[i] == period.windows()[i] and counts[i] == survey.windows[i]
-      })
-      and spans[4] == period.whole()
-      and counts[4] == survey.whole
-  }
-}
-
-// Whether one answer gave the earlier counts, for the windows of the report for one day earlier.
-// They're only missing if there's no such report.
-spec fn has_earlier_answer(period: Period, survey: Survey) -> Bool {
-  if period.day_earlier() is some(earlier) {
-    survey.earlier_windows is some(windows)
-      and any Indexes.count(_, spans) returned counts {
-        spans.size == 5 and counts.size == 5 and every i in 0..trend.window_count {
-          spans[i] == earlier.windows()[i] and counts[i] == windows[i]
-        }
-      }
-  } else {
-    survey.earlier_windows is none
-  }
-}
-
-// Whether the drop is the one that the library gave for the whole period. There's one exactly when
-// the count climbed by less than it grew, so no drop can take sectors off unseen.
-spec fn has_last_drop(period: Period, survey: Survey) -> Bool {
-  (survey.last_drop is not none)
-      == (Int(survey.whole.latest) - Int(survey.whole.earliest) < survey.whole.growth)
-    and any Indexes.last_drop(_, span, _) returned drop {
-      span == period.whole() and drop == survey.last_drop
-    }
-}
-
-fn ask_index(index: Index, period: Period, ending: Ending) -> Survey {
-  claim if succeeds { is_answer_for(period, result) }
-  claim if succeeds { has_earlier_answer(period, result) }
-  claim if succeeds { has_last_drop(period, result) }
-
-  // A report can't contradict itself, as by "29 of 29 readings" for a drive that isn't judged.
-  claim if succeeds {
-    trend.is_judged(period, result.windows) == (result.whole.readings == period.whole().days())
-  }
-
-  claim if succeeds and trend.is_judged(period, result.windows) {
-    result.windows.sum(window => window.growth) == result.whole.growth
-  }
-
-  // A total never has more sectors than the drive lost in the period.
-  claim if succeeds { trend.total(period, result.windows) <= result.whole.growth }
-
-  (windows, whole) = count_period(index, period)
-  Survey {
-    windows,
-    earlier_windows: period.day_earlier().map(earlier => count_period(index, earlier).0),
-    whole,
-    last_gap: index.last_gap(period.whole()),
-    last_drop: index.last_drop(period.whole(), whole),
-    last_damaged_line: index.last_damaged_line(),
-    ending,
-  }
-}
-
-// Returns the counts for the period's windows, and for its whole. They're asked for together, so
-// that they're checked against each other.
-fn count_period(index: Index, period: Period) -> ([Counts; trend.window_count], Counts) {
-  [a, b, c, d] = period.windows()
-  counts = index.count([a, b, c, d, period.whole()])
-  ([counts[0], counts[1], counts[2], counts[3]], counts[4])
-}
-
-// Leaves out a torn last line. Even one that looks complete may have lost some digits.
-fn whole_lines(history: [u8]) -> [u8] {
-  claim result.size <= history.size and result == history[..result.size]
-  claim result.is_empty() or result[result.size - 1] == '\n'
-  claim every at in result.size..history.size { history[at] != '\n' }
-
-  if history.find_last('\n') is some(at) { history[..at + 1] } else { history[..0] }
 }

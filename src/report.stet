@@ -1,22 +1,8 @@
 // Ranks the drives, and words the report.
 import time { Date }
 import unicode
-import ./index { Counts, Drop, Span }
+import ./survey { Survey }
 import ./trend { Period, Standing, Threshold, window_count }
-
-// How a history ends. It's torn if its last line has no newline.
-pub type Ending = whole | torn
-
-// What one drive's index says about a period, and how the history that it was built from ends.
-pub data Survey {
-  windows: [Counts; window_count],
-  earlier_windows: [Counts; window_count]?,  // those of `period.day_earlier()`, if there is one
-  whole: Counts,
-  last_gap: Span?,
-  last_drop: Drop?,
-  last_damaged_line: Size?,
-  ending: Ending,
-}
 
 pub data Surveyed { name: Text, survey: Survey }
 pub data Unreadable { name: Text, reason: Text }
@@ -273,7 +259,7 @@ fn Report.unjudged_rows(self) -> List<List<Text>> {
   var rows = List<List<Text>>()
   for drive in @surveyed {
     if drive.is_judged(@period) { continue }
-    rows.push([drive.name, drive.survey.reasons(@period)])
+    rows.push([drive.name, reasons(drive.survey, @period)])
   }
 
   for drive in @unreadable { rows.push([drive.name, "can't be read: {drive.reason}"]) }
@@ -281,18 +267,18 @@ fn Report.unjudged_rows(self) -> List<List<Text>> {
 }
 
 // Says why a drive that lacks a reading isn't judged.
-fn Survey.reasons(self, period: Period) -> Text {
-  var text = "{@whole.readings} of {period.whole().days()} readings"
-  if @whole.readings > 0 and @last_gap is some(gap) {
+fn reasons(survey: Survey, period: Period) -> Text {
+  var text = "{survey.whole.readings} of {period.whole().days()} readings"
+  if survey.whole.readings > 0 and survey.last_gap is some(gap) {
     text.add("; last gap {Date.from_day_number(gap.first)}")
     if gap.last != gap.first { text.add(" to {Date.from_day_number(gap.last)}") }
   }
 
-  if @whole.earliest != @whole.latest {
-    text.add("; count went from {@whole.earliest} to {@whole.latest}")
+  if survey.whole.earliest != survey.whole.latest {
+    text.add("; count went from {survey.whole.earliest} to {survey.whole.latest}")
   }
 
-  if @last_damaged_line is some(line) { text.add("; line {line} is damaged") }
-  if @ending == :torn { text.add("; last line is torn") }
+  if survey.last_damaged_line is some(line) { text.add("; line {line} is damaged") }
+  if survey.ending == :torn { text.add("; last line is torn") }
   text
 }

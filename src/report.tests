@@ -1,3 +1,5 @@
+import ./index { Counts, Span }
+
 fn weeks() -> Period {
   Period.ending(Date.parse("2027-01-29") else panic("the date is valid"), 7)
 }
