@@ -14,6 +14,7 @@ import ./index { Indexes }
 import ./isolation
 import ./mornings { Mornings, yesterday }
 import ./rack { Rack }
+import ./recovery
 import ./report { Report }
 import ./trend { Period, Threshold }
 
@@ -55,12 +56,12 @@ claim before Indexes.last_drop(_, _, _) inside isolation.catch_crash { true }
 claim before Indexes.last_damaged_line(_) inside isolation.catch_crash { true }
 
 // No counts are taken from an index that has been left as it was since an earlier try or morning.
-claim before Indexes.count(_, _) inside rack.Rack.try_survey_once {
+claim before Indexes.count(_, _) inside recovery.try_survey_once {
   Indexes.update returned _ or Indexes.rebuild returned _
 }
 
 // Every rebuild goes through the function that's proved to leave out a torn line.
-claim never uses Indexes.rebuild except [rack.rebuild]
+claim never uses Indexes.rebuild except [recovery.rebuild]
 
 // No file is read without a limit, since running out of memory would hold back every warning.
 // Both readers have the same one, so that a crash doesn't decide whether a file is too large.
@@ -106,7 +107,7 @@ fn watch(folder: Path, window_days: trend.WindowDays, threshold: Threshold, at: 
   }
 
   // However often the library crashes, the watcher doesn't give up.
-  claim never (fails rack.KeepsCrashing(_))
+  claim never (fails recovery.KeepsCrashing(_))
 
   var schedule = Mornings { local: zone.local(system.time_zone()), at }
   var drives = Rack.new(folder), reported: Moment? = none, is_starting = true

@@ -1,10 +1,12 @@
 // A real crash of the library would end the test run, so these tests wrap it in one that panics, as
 // a call does in a crash. The scripts in test/ have real crashes.
+import glue
 import sim
 import system { FakeDisk, FakeLog }
 import time { Date }
 import ./helpers { history }
-import ./index { Counts, Drop, Indexes, Span }
+import ./index { Counts, Drop, NotBuilt, Span }
+import ./recovery { KeepsCrashing }
 
 type Call = open | update | rebuild | count | last_gap | last_drop | last_damaged_line
 
