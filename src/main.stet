@@ -12,7 +12,7 @@ import time { Date, TimeOfDay }
 import zone
 import ./index { Indexes }
 import ./isolation
-import ./mornings { Mornings, yesterday }
+import ./mornings { Mornings, Progress, yesterday }
 import ./rack { Rack }
 import ./recovery
 import ./report { Report }
@@ -110,25 +110,17 @@ fn watch(folder: Path, window_days: trend.WindowDays, threshold: Threshold, at: 
   claim never (fails recovery.KeepsCrashing(_))
 
   var schedule = Mornings { local: zone.local(system.time_zone()), at }
-  var drives = Rack.new(folder), reported: Moment? = none, is_starting = true
+  var drives = Rack.new(folder), progress = Progress.starting
   loop {
     now = Clock.now()
     (this_morning, next_morning) = schedule.around(now)
-    if reported != this_morning {
-      is_first = reported is none
-      last_day = if is_first { yesterday(schedule.local, now) } else { schedule.last_day(now) }
-      period = Period.ending(last_day, window_days)
-      made: Report? = drives.report(grants.readable(folder), period) catch e {
-        // A folder that can't be read at the start, or has no histories, is probably the wrong one.
-        if is_starting and e is io.Error(_) | rack.NoHistories(_) { fail e }
-        Log.line("sector-trend: {e}; trying again in {check_interval}")
-        none
-      }
-
-      is_starting = false
-      if made is some(report) {
-        io.write_stdout("{report.text(threshold)}\n")
-        reported = this_morning
+    if progress != :reported(this_morning) {
+      period = Period.ending(schedule.last_day(now, progress), window_days)
+      if try_report(edit drives, folder, period, progress) is some(made) {
+        io.write_stdout("{made.text(threshold)}\n")
+        progress = :reported(this_morning)
+      } else if progress == :starting {
+        progress = :held_back
       }
     }
 
@@ -138,6 +130,17 @@ fn watch(folder: Path, window_days: trend.WindowDays, threshold: Threshold, at: 
       Log.line("sector-trend: {e}; keeping to the last time zone")
       continue
     }
+  }
+}
+
+// Returns none if the watcher should try again, and fails if it should give up.
+fn try_report(edit drives: Rack, folder: Path, period: Period, progress: Progress) -> Report? {
+  drives.report(grants.readable(folder), period) catch e {
+    // A folder that can't be read at the start, or has no histories, is probably the wrong one.
+    // Once a try has found histories there, even one that was held back, it may just be unmounted.
+    if progress == :starting and e is io.Error(_) | rack.NoHistories(_) { fail e }
+    Log.line("sector-trend: {e}; trying again in {check_interval}")
+    none
   }
 }
 

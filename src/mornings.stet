@@ -4,6 +4,12 @@ import zone { LocalTime, Zone }
 
 pub data Mornings { local: Zone, at: TimeOfDay }
 
+// How far a watcher has got.
+pub type Progress =
+  | starting          // It hasn't yet tried to make a report.
+  | held_back         // It has tried, but crashes held back its first report.
+  | reported(Moment)  // It has printed the report for the morning at that moment.
+
 // Returns the last morning that has come by `now`, and the first that hasn't.
 pub fn Mornings.around(self, now: Moment) -> (Moment, Moment) {
   claim result.0 <= now < result.1
@@ -12,9 +18,12 @@ pub fn Mornings.around(self, now: Moment) -> (Moment, Moment) {
   (@on(date), @on(days_after(date, 1)))
 }
 
-// Returns the last day of the latest morning's report, if it's made now. For an hour that goes by
-// the morning's own date, so that no day is skipped if midnight passes meanwhile.
-pub fn Mornings.last_day(self, now: Moment) -> Date {
+// Returns the last day of the watcher's report, if it's made now. The first report isn't scheduled,
+// so it ends yesterday, however many tries it takes. A later one goes by its morning's own date for
+// an hour, so that no day is skipped if midnight passes meanwhile.
+pub fn Mornings.last_day(self, now: Moment, progress: Progress) -> Date {
+  if progress is :starting | :held_back { return yesterday(@local, now) }
+
   date = @latest_date(now)
   if now - @on(date) <= 1h { days_after(date, -1) } else { yesterday(@local, now) }
 }

@@ -31,7 +31,14 @@ test "a report goes by the date that it was due on for an hour, and then ends ye
     ("2027-01-08T00:30:00.001+01:00", "2027-01-07"),
     ("2027-01-08T23:29:59+01:00", "2027-01-07"),
   )
-  expect "{mornings.last_day(moment(now))}" == last_day
+  progress = Progress.reported(moment("2027-01-06T23:30:00+01:00"))
+  expect "{mornings.last_day(moment(now), progress)}" == last_day
+}
+
+test "a first report ends yesterday, even if it was held back until just after one was due" {
+  mornings = Mornings { local: berlin(), at: TimeOfDay { hour: 23, minute: 30, second: 0, ms: 0 } }
+  progress = each(Progress.starting, Progress.held_back)
+  expect "{mornings.last_day(moment("2027-01-08T00:10:00+01:00"), progress)}" == "2027-01-07"
 }
 
 test "yesterday goes by the local date" {
