@@ -19,6 +19,7 @@ pub fn ask_index(index: Index, period: Period, ending: Ending) -> Survey {
   claim if succeeds { is_answer_for(period, result) }
   claim if succeeds { has_earlier_answer(period, result) }
   claim if succeeds { has_last_drop(period, result) }
+  claim if succeeds { result.ending == ending }
 
   // A report can't contradict itself, as by "29 of 29 readings" for a drive that isn't judged.
   claim if succeeds {
