@@ -1,14 +1,26 @@
+import arrays
 import time { Date }
+import ./index { Counts }
+import ./trend { Period }
+
+pub fn date(text: Str) -> Date { Date.parse(text) else panic("the test's date is valid") }
 
 // Returns a history with a reading each day, of which the last is on `last`. A none is a day that
 // was missed.
 pub fn history(last: Str, counts: [u32?]) -> Text {
-  end = Date.parse(last) else panic("the test's date is valid")
+  end = date(last)
   var text = ""
   for position, count in counts {
-    date = end.plus_days(position + 1 - counts.size) else panic("the test's dates are in range")
-    if count is some(sectors) { text.add("{date} reallocated={sectors} temperature=34\n") }
+    day = end.plus_days(position + 1 - counts.size) else panic("the test's dates are in range")
+    if count is some(sectors) { text.add("{day} reallocated={sectors} temperature=34\n") }
   }
 
   text
+}
+
+pub fn weeks() -> Period { Period.ending(date("2027-01-29"), 7) }
+
+// Returns the counts for the windows of `weeks()`, with no reading missing.
+pub fn complete_weeks(growth: [Size; 4]) -> [Counts; 4] {
+  arrays.map(growth, grown => Counts { readings: 8, growth: grown, earliest: 0, latest: 0 })
 }

@@ -1,5 +1,6 @@
 // These tests call the real C library.
 import time { Date }
+import ./helpers
 
 fn open(file_name: Str) -> Index { Index.open(grants.readable("testdata/rack"), file_name) }
 
@@ -110,7 +111,7 @@ test "a torn line that runs into one with no count gives its own whole count, or
   field = field_of(pieces.first_items(3))
   through_count = "2027-01-01 {field}T reallocated=123 "
   line = "{through_count}{field}"
-  first_day = (Date.parse("2027-01-01") else panic("the date is valid")).day_number()
+  first_day = helpers.date("2027-01-01").day_number()
   own = Counts { readings: 1, growth: 0, earliest: 123, latest: 123 }
   nothing = Counts { readings: 0, growth: 0, earliest: 0, latest: 0 }
   for size in 1..=line.size {

@@ -6,7 +6,7 @@ import server/scenarios {
   CommandResult, HostProcess, main_host, move_clock, remove_file, run_command, start_command, wait,
   write_file,
 }
-import ./helpers { history }
+import ./helpers { date, history }
 
 fn with_files(files: [(Str, [u8])], scene: fn()) {
   scenarios.run(main, autostart: false, files: files, scene)
@@ -1050,7 +1050,7 @@ test "at any time of day, reports that are up to an hour late end on one day aft
   minutes = 24 * 60 - to_midnight
   at = TimeOfDay { hour: minutes / 60, minute: minutes % 60, second: 0, ms: 0 }
   there = tzdata.load(change.zone_name) else panic("the test's zone exists")
-  first = Date.parse(change.date) else panic("the test's date is valid")
+  first = date(change.date)
   with_files([("rack/sda.history", "")], () => {
     set_time_zone(change.zone_name)
     move_clock(there.start_of_day(first) - 10s - Clock.now())

@@ -3,8 +3,7 @@
 import glue
 import sim
 import system { FakeDisk, FakeLog }
-import time { Date }
-import ./helpers { history }
+import ./helpers { date, history }
 import ./index { Counts, Drop, NotBuilt, Span }
 import ./recovery { KeepsCrashing }
 
@@ -85,9 +84,7 @@ fn two_drives() -> FakeDisk {
 
 with Fs, Disk, FileInfo, FileControl = two_drives(), Log = FakeLog.new()
 
-fn days_through(last: Str) -> Period {
-  Period.ending(Date.parse(last) else panic("the date is valid"), 1)
-}
+fn days_through(last: Str) -> Period { Period.ending(date(last), 1) }
 
 fn report_text(edit rack: Rack) -> Text {
   rack.report(grants.readable("testdata/rack"), days_through("2027-03-01")).text(threshold: 10)
@@ -152,10 +149,10 @@ data Readings { counts: [FewSectors?; 8], is_torn: Bool }
 
 fn plain_drop_row(name: Str, readings: Readings) -> Text {
   var row = "", previous: u32? = none
-  for at, date in ["02-25", "02-26", "02-27", "02-28", "03-01"] {
+  for at, day in ["02-25", "02-26", "02-27", "02-28", "03-01"] {
     count = readings.counts[at + 2] else continue
     if previous is some(higher) and count < higher {
-      row = "{name}  from {higher} to {count} on 2027-{date}\n"
+      row = "{name}  from {higher} to {count} on 2027-{day}\n"
     }
 
     previous = count

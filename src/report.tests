@@ -1,12 +1,8 @@
+import ./helpers { complete_weeks, weeks }
 import ./index { Counts, Span }
 
-fn weeks() -> Period {
-  Period.ending(Date.parse("2027-01-29") else panic("the date is valid"), 7)
-}
-
 fn drive(name: Str, growth: [Size; 4]) -> Surveyed {
-  var windows = [Counts { readings: 8, growth: 0, earliest: 100, latest: 100 }; 4]
-  for i, grown in growth { windows[i].growth = grown }
+  windows = complete_weeks(growth)
   whole = Counts { readings: 29, growth: growth.sum(), earliest: 100, latest: 100 }
   Surveyed {
     name,
@@ -105,7 +101,7 @@ test "a mark changes nothing else in a report, whatever the names" (changes: Lis
     if change.has_gap { listed.survey.windows[0].readings = 7 }
     listed.survey.earlier_windows = listed.survey.windows
     unmarked.surveyed.push(listed)
-    listed.survey.earlier_windows = drive("", change.was.growth).survey.windows
+    listed.survey.earlier_windows = complete_weeks(change.was.growth)
     marked.surveyed.push(listed)
   }
 

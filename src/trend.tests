@@ -1,12 +1,4 @@
-fn date(text: Str) -> Date { Date.parse(text) else panic("the test's date is valid") }
-
-fn weeks() -> Period { Period.ending(date("2027-01-29"), 7) }
-
-fn complete_weeks(growth: [Size; 4]) -> [Counts; 4] {
-  var windows = [Counts { readings: 8, growth: 0, earliest: 0, latest: 0 }; 4]
-  for i, grown in growth { windows[i].growth = grown }
-  windows
-}
+import ./helpers { complete_weeks, date, weeks }
 
 test "the windows are consecutive, and end on the last day" {
   ends = weeks().windows().map(span => "{Date.from_day_number(span.last)}")
