@@ -7,7 +7,7 @@ pub fn date(text: Str) -> Date { Date.parse(text) else panic("the test's date is
 
 // Returns a history with a reading each day, of which the last is on `last`. A none is a day that
 // was missed.
-pub fn history(last: Str, counts: [u32?]) -> Text {
+pub fn history(last: Str, counts: [Int?]) -> Text {
   end = date(last)
   var text = ""
   for position, count in counts {
@@ -16,6 +16,11 @@ pub fn history(last: Str, counts: [u32?]) -> Text {
   }
 
   text
+}
+
+// Returns a history that's too long to write out. Its days are numbered from 0, up to 2027-01-06.
+pub fn daily(days: Size, count_on: fn(Int) -> Int?) -> Text {
+  history("2027-01-06", List.filled_by(days, count_on))
 }
 
 pub fn weeks() -> Period { Period.ending(date("2027-01-29"), 7) }

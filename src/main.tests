@@ -6,25 +6,35 @@ import server/scenarios {
   CommandResult, HostProcess, main_host, move_clock, remove_file, run_command, start_command, wait,
   write_file,
 }
-import ./helpers { date, history }
+import ./helpers { daily, date, history }
 
-fn with_files(files: [(Str, [u8])], scene: fn()) {
-  scenarios.run(main, autostart: false, files: files, scene)
+// Runs the scene on a machine whose folder rack/ has these files, each a name and its contents.
+fn with_rack(rack: [(Str, Text)], scene: fn()) {
+  scenarios.run(main, autostart: false, () => {
+    for (name, contents) in rack { write_file("rack/{name}", contents) }
+    scene()
+  })
 }
 
-fn until_yesterday(counts: [u32?]) -> Text { history("2027-02-28", counts) }
+// Returns what `report` prints about such a folder. It has to log nothing, and exit with this code.
+fn report_on(rack: [(Str, Text)], options: Str, exit_code: u8 = 0) -> Text {
+  var printed = ""
+  with_rack(rack, () => {
+    ended = run_command("report rack {options}")
+    expect ended.exit_code == exit_code and ended.stderr == ""
+    printed = ended.stdout
+  })
+
+  printed
+}
 
 test "a report ranks the flagged drives, and names those that it can't judge" with scenarios {
-  slow = until_yesterday([10, 10, 11, 13, 16])
-  fast = until_yesterday([0, 1, 3, 9, 50])
-  steady = until_yesterday([0, 90, 180, 270, 360])
-  gappy = until_yesterday([0, 1, none, 9, 50])
-  files: [(Str, [u8]); 5] = [
-    ("rack/slow.history", slow),
-    ("rack/fast.history", fast),
-    ("rack/steady.history", steady),
-    ("rack/gappy.history", gappy),
-    ("rack/notes.txt", fast),
+  rack: List<(Str, Text)> = [
+    ("slow.history", history("2027-02-28", [10, 10, 11, 13, 16])),
+    ("fast.history", history("2027-02-28", [0, 1, 3, 9, 50])),
+    ("steady.history", history("2027-02-28", [0, 90, 180, 270, 360])),
+    ("gappy.history", history("2027-02-28", [0, 1, none, 9, 50])),
+    ("notes.txt", history("2027-02-28", [0, 1, 3, 9, 50])),
   ]
   expected = """
     Reallocated sectors through 2027-02-28: 2 of 4 drives flagged, 2 growing
@@ -43,26 +53,12 @@ test "a report ranks the flagged drives, and names those that it can't judge" wi
     gappy  4 of 5 readings; last gap 2027-02-26; count went from 0 to 50
 
     """
-  with_files(files, () => {
-    expect run_command("report rack --window 1") == CommandResult { stdout: expected }
-  })
-}
-
-// Returns what the command prints about a rack with this one drive.
-fn report_on(drive: Str, options: Str) -> Text {
-  var printed = ""
-  with_files([("rack/sda.history", drive)], () => {
-    ended = run_command("report rack {options}")
-    expect ended.exit_code == 0 and ended.stderr == ""
-    printed = ended.stdout
-  })
-
-  printed
+  expect report_on(rack, "--window 1") == expected
 }
 
 test "a reset in the middle of a window doesn't hide the growth around it" with scenarios {
-  drive = until_yesterday([50, 50, 51, 52, 53, 56, 0, 2, 5])
-  expect report_on(drive, "--window 2").ends_with("""
+  drive = history("2027-02-28", [50, 50, 51, 52, 53, 56, 0, 2, 5])
+  expect report_on([("sda.history", drive)], "--window 2").ends_with("""
     +1          +2          +3          +5      5  new
 
     Count dropped:
@@ -73,13 +69,13 @@ test "a reset in the middle of a window doesn't hide the growth around it" with 
 
 test "a torn last line isn't a reading, though it looks like one" with scenarios {
   drive = history("2027-02-27", [0, 0, 1, 3]) + "2027-02-28 reallocated=12"
-  expect report_on(drive, "--window 1").ends_with(
+  expect report_on([("sda.history", drive)], "--window 1").ends_with(
     "Not judged:\nsda  4 of 5 readings; last gap 2027-02-28; count went from 0 to 3; last line is torn\n"
   )
 }
 
 test "the last gap is cut off at the period's ends, and needs a reading in it" with scenarios {
-  began_late = until_yesterday([1, none, none, none, 1, 1, 1])
+  began_late = [("sda.history", history("2027-02-28", [1, none, none, none, 1, 1, 1]))]
   expect report_on(began_late, "--window 1").ends_with("; last gap 2027-02-24 to 2027-02-25\n")
   expect report_on(began_late, "--window 1 --through 2027-02-24")
     .ends_with("; last gap 2027-02-23 to 2027-02-24\n")
@@ -92,8 +88,8 @@ test "a count that moved across a gap is shown, but doesn't make a drive growing
     (8, 3, "; count went from 8 to 3", "\nCount dropped:\nsda  from 8 to 3 on 2027-02-27\n"),
     (8, 8, "", ""),
   )
-  drive = until_yesterday([1, none, u32(first), none, u32(last), none])
-  expect report_on(drive, "--window 1") == """
+  drive = history("2027-02-28", [1, none, first, none, last, none])
+  expect report_on([("sda.history", drive)], "--window 1") == """
     Reallocated sectors through 2027-02-28: 0 of 1 drive flagged
     {dropped}
     Not judged:
@@ -103,20 +99,21 @@ test "a count that moved across a gap is shown, but doesn't make a drive growing
 }
 
 test "a reading from the far future doesn't move the windows" with scenarios {
-  drive = until_yesterday([0, 0, 1, 3, 6])
-  expect report_on("9999-12-31 reallocated=1\n{drive}", "--window 1")
-    == report_on(drive, "--window 1")
+  drive = history("2027-02-28", [0, 0, 1, 3, 6])
+  expect report_on([("sda.history", "9999-12-31 reallocated=1\n{drive}")], "--window 1")
+    == report_on([("sda.history", drive)], "--window 1")
 }
 
 test "old growth is only flagged in a report through its own date" with scenarios {
   drive = history("2026-06-30", [0, 0, 1, 3, 6])
-  expect report_on(drive, "--window 1").contains("0 of 1 drive flagged")
-  expect report_on(drive, "--window 1 --through 2026-06-30").contains("1 of 1 drive flagged")
+  expect report_on([("sda.history", drive)], "--window 1").contains("0 of 1 drive flagged")
+  expect report_on([("sda.history", drive)], "--window 1 --through 2026-06-30")
+    .contains("1 of 1 drive flagged")
 }
 
 test "a file that can't be read doesn't hold back the others' warnings" with scenarios {
-  drive = until_yesterday([0, 0, 1, 3, 6])
-  with_files([("rack/a.history", drive), ("rack/b.history", drive)], () => {
+  drive = history("2027-02-28", [0, 0, 1, 3, 6])
+  with_rack([("a.history", drive), ("b.history", drive)], () => {
     main_host().edit_disk(disk => disk.denied.push("rack/a.history"))
     ended = run_command("report rack --window 1")
     expect ended.exit_code == 1 and ended.stdout.contains("1 of 2 drives flagged")
@@ -124,29 +121,13 @@ test "a file that can't be read doesn't hold back the others' warnings" with sce
   })
 }
 
-// Returns a history for this many days up to 2027-01-06, which are numbered from 0.
-fn daily(days: Size, count_on: fn(Int) -> Int?) -> Text {
-  history("2027-01-06", List.filled_by(days, day => count_on(day).map(count => u32(count))))
-}
-
-fn four_weeks(count_on: fn(Int) -> Int?) -> Text { daily(29, count_on) }
-
-// Checks the whole report on a rack of these files, through 2027-01-06.
-fn expect_report(rack: [(Str, Text)], options: Str, stdout: Text, exit_code: u8 = 0) {
-  with_files([], () => {
-    for (name, contents) in rack { write_file("rack/{name}", contents) }
-    expect run_command("report rack --through 2027-01-06 {options}")
-      == CommandResult { exit_code, stdout }
-  })
-}
-
 test "a sudden loss and a steady one are shown, though neither is flagged" with scenarios {
   rack: List<(Str, Text)> = [
-    ("sda.history", four_weeks(day => [0, 0, 1, 3, 7][day.ceil_div(7)])),
-    ("sdb.history", four_weeks(day => 8 + 400 * max(day - 23, 0))),
-    ("sdc.history", four_weeks(day => if day == 10 { none } else { 500 + 40 * day })),
-    ("sdd.history", four_weeks(day => if day < 20 { 0 } else { 1 })),
-    ("sde.history", four_weeks(_ => 8)),
+    ("sda.history", daily(29, day => [0, 0, 1, 3, 7][day.ceil_div(7)])),
+    ("sdb.history", daily(29, day => 8 + 400 * max(day - 23, 0))),
+    ("sdc.history", daily(29, day => if day == 10 { none } else { 500 + 40 * day })),
+    ("sdd.history", daily(29, day => if day < 20 { 0 } else { 1 })),
+    ("sde.history", daily(29, _ => 8)),
   ]
   expected = """
     Reallocated sectors through 2027-01-06: 1 of 5 drives flagged, 2 growing
@@ -164,7 +145,7 @@ test "a sudden loss and a steady one are shown, though neither is flagged" with 
     sdc  28 of 29 readings; last gap 2026-12-19; count went from 500 to 1620
 
     """
-  expect_report(rack, "", expected)
+  expect report_on(rack, "--through 2027-01-06") == expected
 }
 
 test "a total of 10 is shown and 9 isn't, and growth before the windows doesn't count"
@@ -186,7 +167,7 @@ test "a total of 10 is shown and 9 isn't, and growth before the windows doesn't 
        3  ten              +10          +0          +0          +0    +10     15
 
     """
-  expect_report(rack, "--window 1", expected)
+  expect report_on(rack, "--through 2027-01-06 --window 1") == expected
 }
 
 test "a missing day leaves its window incomplete, or both where two meet" with scenarios {
@@ -214,7 +195,7 @@ test "a missing day leaves its window incomplete, or both where two meet" with s
     twice   6 of 9 readings; last gap 2027-01-01 to 2027-01-02
 
     """
-  expect_report(rack, "--window 2", expected)
+  expect report_on(rack, "--through 2027-01-06 --window 2") == expected
 }
 
 test "a drop adds nothing to a total, and a later reading isn't the count" with scenarios {
@@ -242,7 +223,7 @@ test "a drop adds nothing to a total, and a later reading isn't the count" with 
     swapped  4 of 5 readings; last gap 2027-01-04; count went from 700 to 3
 
     """
-  expect_report(rack, "--window 1 --growing 5", expected)
+  expect report_on(rack, "--through 2027-01-06 --window 1 --growing 5") == expected
 }
 
 test "torn, damaged, empty and stale histories each get their reasons" with scenarios {
@@ -274,7 +255,7 @@ test "torn, damaged, empty and stale histories each get their reasons" with scen
     torn   4 of 5 readings; last gap 2027-01-06; count went from 10 to 70; last line is torn
 
     """
-  expect_report(rack, "--window 1", expected)
+  expect report_on(rack, "--through 2027-01-06 --window 1") == expected
 }
 
 test "with no growing drive, the report doesn't mention any" with scenarios {
@@ -294,7 +275,7 @@ test "with no growing drive, the report doesn't mention any" with scenarios {
     gap  4 of 5 readings; last gap 2027-01-04; count went from 0 to 5000
 
     """
-  expect_report(rack, "--window 1 --growing 1000", expected)
+  expect report_on(rack, "--through 2027-01-06 --window 1 --growing 1000") == expected
 }
 
 test "flagged, growing, unjudged and unreadable drives each keep their place" with scenarios {
@@ -322,7 +303,7 @@ test "flagged, growing, unjudged and unreadable drives each keep their place" wi
     aa  can't be read: it's a folder
 
     """
-  expect_report(rack, "--window 1 --growing 1", expected, exit_code: 1)
+  expect report_on(rack, "--through 2027-01-06 --window 1 --growing 1", exit_code: 1) == expected
 }
 
 test "only the drives that weren't in their table a day earlier are marked" with scenarios {
@@ -347,7 +328,7 @@ test "only the drives that weren't in their table a day earlier are marked" with
        2  sdc          +280        +280        +280        +280  +1120   1620
 
     """
-  expect_report(rack, "", expected)
+  expect report_on(rack, "--through 2027-01-06") == expected
 }
 
 test "a move from growing to flagged is new, and the move back isn't" with scenarios {
@@ -376,7 +357,7 @@ test "a move from growing to flagged is new, and the move back isn't" with scena
        3  starts          +0          +0          +9          +1    +10     10  new
 
     """
-  expect_report(rack, "--window 1", expected)
+  expect report_on(rack, "--through 2027-01-06 --window 1") == expected
 }
 
 test "a drive that comes back is new again, and one that only grows faster isn't" with scenarios {
@@ -398,7 +379,7 @@ test "a drive that comes back is new again, and one that only grows faster isn't
        2  back           +0          +0          +0         +10    +10     20  new
 
     """
-  expect_report(rack, "--window 2", expected)
+  expect report_on(rack, "--through 2027-01-06 --window 2") == expected
 }
 
 test "a newly flagged drive is new even if it wasn't judged, and no reason is marked"
@@ -430,7 +411,7 @@ test "a newly flagged drive is new even if it wasn't judged, and no reason is ma
     torn     4 of 5 readings; last gap 2027-01-06; count went from 10 to 100; last line is torn
 
     """
-  expect_report(rack, "--window 1", expected)
+  expect report_on(rack, "--through 2027-01-06 --window 1") == expected
 }
 
 test "the earlier report goes by the same --growing" with scenarios {
@@ -452,7 +433,7 @@ test "the earlier report goes by the same --growing" with scenarios {
     reset  from 500 to 0 on 2027-01-05
 
     """
-  expect_report(rack, "--window 1", from_ten)
+  expect report_on(rack, "--through 2027-01-06 --window 1") == from_ten
 
   from_five = """
     Reallocated sectors through 2027-01-06: 0 of 4 drives flagged, 4 growing
@@ -468,7 +449,7 @@ test "the earlier report goes by the same --growing" with scenarios {
     reset  from 500 to 0 on 2027-01-05
 
     """
-  expect_report(rack, "--window 1 --growing 5", from_five)
+  expect report_on(rack, "--through 2027-01-06 --window 1 --growing 5") == from_five
 }
 
 test "every ranked drive is new if the earlier windows would begin before the year 0"
@@ -482,25 +463,22 @@ test "every ranked drive is new if the earlier windows would begin before the ye
        1  old           +20         +20         +20         +20    +80     80  new
 
     """
-  with_files([("rack/old.history", drive)], () => {
-    expect run_command("report rack --through 0000-01-05 --window 1")
-      == CommandResult { stdout: expected }
+  expect report_on([("old.history", drive)], "--through 0000-01-05 --window 1") == expected
 
-    // A day later there is an earlier report, and the drive is in it.
-    expect run_command("report rack --through 0000-01-06 --window 1").stdout
-      .contains("+60     80\n")
-  })
+  // A day later there is an earlier report, and the drive is in it.
+  expect report_on([("old.history", drive)], "--through 0000-01-06 --window 1")
+    .contains("+60     80\n")
 }
 
 test "a false 0 and a count that was cut short are both shown as drops" with scenarios {
   bad_zero =
-    four_weeks(day => if day == 25 { 0 } else { [1000, 1000, 1001, 1003, 1003][day.ceil_div(7)] })
+    daily(29, day => if day == 25 { 0 } else { [1000, 1000, 1001, 1003, 1003][day.ceil_div(7)] })
   cut_short =
-    four_weeks(day => if day == 28 { 10 } else { [1000, 1000, 1001, 1003, 1006][day.ceil_div(7)] })
+    daily(29, day => if day == 28 { 10 } else { [1000, 1000, 1001, 1003, 1006][day.ceil_div(7)] })
   rack: List<(Str, Text)> = [
     ("sda.history", bad_zero),
     ("bay-12.history", cut_short),
-    ("sdb.history", four_weeks(_ => 5)),
+    ("sdb.history", daily(29, _ => 5)),
   ]
   expected = """
     Reallocated sectors through 2027-01-06: 2 of 3 drives flagged
@@ -515,20 +493,16 @@ test "a false 0 and a count that was cut short are both shown as drops" with sce
     sda     from 1003 to 0 on 2027-01-03
 
     """
-  expect_report(rack, "", expected)
+  expect report_on(rack, "--through 2027-01-06") == expected
 
   // With shorter windows, this is all that names the drive.
-  expect_report(
-    [("bay-12.history", cut_short)],
-    "--window 1",
+  expect report_on([("bay-12.history", cut_short)], "--through 2027-01-06 --window 1") == """
+    Reallocated sectors through 2027-01-06: 0 of 1 drive flagged
+
+    Count dropped:
+    bay-12  from 1006 to 10 on 2027-01-06
+
     """
-      Reallocated sectors through 2027-01-06: 0 of 1 drive flagged
-
-      Count dropped:
-      bay-12  from 1006 to 10 on 2027-01-06
-
-      """,
-  )
 }
 
 test "a drive's latest drop is shown, if both readings are in the report's days" with scenarios {
@@ -563,16 +537,16 @@ test "a drive's latest drop is shown, if both readings are in the report's days"
     torn        4 of 5 readings; last gap 2027-01-06; last line is torn
 
     """
-  expect_report(rack, "--window 1", expected)
+  expect report_on(rack, "--through 2027-01-06 --window 1") == expected
 }
 
 // Returns a history up to `last` in which `fields` follows each count.
-fn with_fields(last: Str, counts: [u32?], fields: Str) -> Text {
+fn with_fields(last: Str, counts: [Int?], fields: Str) -> Text {
   history(last, counts).replace("temperature=34", fields)
 }
 
 test "a field that holds a date is ignored after the count, but not before it" with scenarios {
-  rising: List<u32?> = [1, 2, 4, 7, 11]
+  rising: List<Int?> = [1, 2, 4, 7, 11]
   several = "2026-12-01 fitted=2024-02-29 temperature=34"
   before = history("2027-01-06", rising).replace("reallocated", "last_test=2026-12-01 reallocated")
   rack: List<(Str, Text)> = [
@@ -592,7 +566,7 @@ test "a field that holds a date is ignored after the count, but not before it" w
     before  0 of 5 readings; line 5 is damaged
 
     """
-  expect_report(rack, "--window 1", expected)
+  expect report_on(rack, "--through 2027-01-06 --window 1") == expected
 }
 
 test "two lines that have run together are damaged, though their fields hold dates" with scenarios {
@@ -612,7 +586,7 @@ test "two lines that have run together are damaged, though their fields hold dat
     two-counts  3 of 5 readings; last gap 2027-01-05 to 2027-01-06; line 4 is damaged
 
     """
-  expect_report(rack, "--window 1", expected)
+  expect report_on(rack, "--through 2027-01-06 --window 1") == expected
 }
 
 test "a drive is in every list that applies to it" with scenarios {
@@ -642,7 +616,7 @@ test "a drive is in every list that applies to it" with scenarios {
     messy  4 of 5 readings; last gap 2027-01-04; count went from 40 to 25
 
     """
-  expect_report(rack, "--window 1", expected)
+  expect report_on(rack, "--through 2027-01-06 --window 1") == expected
 }
 
 test "ties go by the bytes of the drives' names" with scenarios {
@@ -681,7 +655,7 @@ test "ties go by the bytes of the drives' names" with scenarios {
        1  fell           +5          +1          +2          +4    +12     12  new
 
     """
-  expect_report(rack, "--window 1", expected)
+  expect report_on(rack, "--through 2027-01-06 --window 1") == expected
 }
 
 test "CR LF, tabs and blank lines are read, and a damaged day can be written again" with scenarios {
@@ -717,11 +691,11 @@ test "CR LF, tabs and blank lines are read, and a damaged day can be written aga
     too-big      4 of 5 readings; last gap 2027-01-06; line 5 is damaged
 
     """
-  expect_report(rack, "--window 1", expected)
+  expect report_on(rack, "--through 2027-01-06 --window 1") == expected
 }
 
 test "a total can be more than the largest count" with scenarios {
-  most = u32.max_value()
+  most = 4_294_967_295
   rack: List<(Str, Text)> = [
     ("swings.history", history("2027-01-06", [0, most, 0, most, 0, most, 0, most, most])),
     ("full.history", history("2027-01-06", [most; 9])),
@@ -737,12 +711,14 @@ test "a total can be more than the largest count" with scenarios {
     swings  from 4294967295 to 0 on 2027-01-04
 
     """
-  expect_report(rack, "--window 2", expected)
+  expect report_on(rack, "--through 2027-01-06 --window 2") == expected
 }
 
 test "a leap day needs a reading like any other" with scenarios {
-  leap = history("2028-03-03", [0, 0, 0, 0, 1, 1, 1, 2, 3, 3, 4, 5, 6])
-  skips = history("2028-03-03", [0, 0, 0, 0, 5, 5, 10, 15, 20, none, 25, 25, 25])
+  rack: List<(Str, Text)> = [
+    ("leap.history", history("2028-03-03", [0, 0, 0, 0, 1, 1, 1, 2, 3, 3, 4, 5, 6])),
+    ("skips.history", history("2028-03-03", [0, 0, 0, 0, 5, 5, 10, 15, 20, none, 25, 25, 25])),
+  ]
   expected = """
     Reallocated sectors through 2028-03-03: 1 of 2 drives flagged, 1 growing
 
@@ -758,10 +734,7 @@ test "a leap day needs a reading like any other" with scenarios {
     skips  12 of 13 readings; last gap 2028-02-29; count went from 0 to 25
 
     """
-  with_files([("rack/leap.history", leap), ("rack/skips.history", skips)], () => {
-    expect run_command("report rack --through 2028-03-03 --window 3")
-      == CommandResult { stdout: expected }
-  })
+  expect report_on(rack, "--through 2028-03-03 --window 3") == expected
 }
 
 test "a wrong command line or a missing folder gives no report" with scenarios {
@@ -780,7 +753,7 @@ test "a wrong command line or a missing folder gives no report" with scenarios {
     ("report rack --growing ten", "growing"),
     ("report rack --growing", "growing"),
   )
-  with_files([("rack/sda.history", "")], () => {
+  with_rack([("sda.history", "")], () => {
     ended = run_command(arguments)
     expect ended.exit_code == 2 and ended.stdout == "" and ended.stderr.contains(message)
   })
@@ -788,14 +761,14 @@ test "a wrong command line or a missing folder gives no report" with scenarios {
 
 test "a folder with no history gets no report, from either command" with scenarios {
   drive = history("2027-01-06", [1, 2, 4, 7, 11])
-  strays: [(Str, [u8]); 4] = [
-    ("rack/sda.log", drive),
-    ("rack/old/sdb.history", drive),
-    ("rack/.history", drive),
-    ("rack/notes.txt", "The disk isn't mounted.\n"),
+  strays: List<(Str, Text)> = [
+    ("sda.log", drive),
+    ("old/sdb.history", drive),
+    (".history", drive),
+    ("notes.txt", "The disk isn't mounted.\n"),
   ]
   arguments = each("report rack --through 2027-01-06 --window 1", "watch rack")
-  with_files(strays, () => {
+  with_rack(strays, () => {
     ended = run_command(arguments)
     expect ended.exit_code == 2 and ended.stdout == ""
     expect ended.stderr.contains("the folder has no history files")
@@ -804,19 +777,16 @@ test "a folder with no history gets no report, from either command" with scenari
 
 test "one history is enough for a report, even if it's empty or can't be read" with scenarios {
   heading = "Reallocated sectors through 2027-01-06: 0 of 1 drive flagged\n\nNot judged:\n"
-  expect_report([("sda.history", "")], "--window 1", "{heading}sda  0 of 5 readings\n")
-  expect_report(
-    [("sda.history/stray.txt", "")],
-    "--window 1",
-    "{heading}sda  can't be read: it's a folder\n",
-    exit_code: 1,
-  )
+  options = "--through 2027-01-06 --window 1"
+  expect report_on([("sda.history", "")], options) == "{heading}sda  0 of 5 readings\n"
+  expect report_on([("sda.history/stray.txt", "")], options, exit_code: 1)
+    == "{heading}sda  can't be read: it's a folder\n"
 }
 
 fn report_count(watcher: HostProcess) -> Int { watcher.stdout().count("Reallocated sectors") }
 
 test "the watcher reports at its start, and then once each morning" with scenarios {
-  with_files([("rack/sda.history", "")], () => {
+  with_rack([("sda.history", "")], () => {
     watcher = start_command("watch rack")
     wait(21h + 55m)
     expect report_count(watcher) == 1
@@ -831,8 +801,8 @@ test "both commands show a drive that lost 10 sectors, or as many as --growing s
     with scenarios {
   (lost, option, is_shown) =
     each((10, "", true), (9, "", false), (9, "--growing 9", true), (10, "--growing 11", false))
-  drive = until_yesterday([0, 0, 0, 0, u32(lost)])
-  with_files([("rack/sda.history", drive)], () => {
+  drive = history("2027-02-28", [0, 0, 0, 0, lost])
+  with_rack([("sda.history", drive)], () => {
     printed = run_command("report rack --window 1 {option}").stdout
     expect printed.contains("0 of 1 drive flagged, 1 growing") == is_shown
     watcher = start_command("watch rack --window 1 {option}")
@@ -842,16 +812,16 @@ test "both commands show a drive that lost 10 sectors, or as many as --growing s
 }
 
 test "for weeks, each morning's report is the one that a fresh run prints" with scenarios {
-  with_files([("rack/sda.history", "")], () => {
+  with_rack([("sda.history", "")], () => {
     watcher = start_command("watch rack --window 2 --at 08:00")
-    var counts = List<u32?>(), expected = ""
+    var counts = List<Int?>(), expected = ""
     for day in 0..21 {
       wait(1m)
       expected.add("{run_command("report rack --window 2").stdout}\n")
       expect watcher.stdout() == expected
 
       // Each day adds a reading. One drive's last line is often torn, and another comes and goes.
-      counts.push(u32(day * day))
+      counts.push(day * day)
       grown = history("2027-03-{(day + 1).zero_pad(2)}", counts)
       write_file("rack/sda.history", grown)
       write_file("rack/torn.history", grown[..grown.size - day % 3])
@@ -871,10 +841,10 @@ fn level_in(printed: Str) -> Int {
 
 test "while readings come on time, the watcher marks what moved up from its last printed report"
     with scenarios {
-  flagged_then_quiet: List<u32?> = [0, 0, 0, 1, 3, 6, 10, 14, 19, 19, 19, 19, 19]
-  growing_then_flagged: List<u32?> = [40, 41, none, 41, 42, 44, 47, 51, 56]
+  flagged_then_quiet: List<Int?> = [0, 0, 0, 1, 3, 6, 10, 14, 19, 19, 19, 19, 19]
+  growing_then_flagged: List<Int?> = [40, 41, none, 41, 42, 44, 47, 51, 56]
   counts = flagged_then_quiet + growing_then_flagged
-  with_files([("rack/sda.history", "")], () => {
+  with_rack([("sda.history", "")], () => {
     watcher = start_command("watch rack --window 1 --at 08:00")
     wait(1m)
     var level = 0, marks = 0
@@ -895,12 +865,12 @@ test "while readings come on time, the watcher marks what moved up from its last
 
 test "after a late or mended reading, the watcher's marks are still a fresh run's" with scenarios {
   // The drive is flagged on the second morning. By then the first has to be judged differently.
-  cases: [(List<u32?>, List<u32?>, Bool); 2] = [
+  cases: [(List<Int?>, List<Int?>, Bool); 2] = [
     ([0, 0, 1, 3, none], [0, 0, 1, 3, 6, 10], false),
     ([0, 0, 1, 3, 6], [0, 1, 1, 3, 6, 10], true),
   ]
   (at_first, later, is_marked) = each(cases)
-  with_files([("rack/sda.history", until_yesterday(at_first))], () => {
+  with_rack([("sda.history", history("2027-02-28", at_first))], () => {
     watcher = start_command("watch rack --window 1")
     wait(1m)
     first = watcher.stdout()
@@ -915,7 +885,7 @@ test "after a late or mended reading, the watcher's marks are still a fresh run'
 }
 
 test "a morning's report is tried again until the folder can be read" with scenarios {
-  with_files([("rack/sda.history", "")], () => {
+  with_rack([("sda.history", "")], () => {
     watcher = start_command("watch rack --at 09:30")
     wait(1m)
     main_host().edit_disk(disk => disk.denied.push("rack"))
@@ -928,8 +898,8 @@ test "a morning's report is tried again until the folder can be read" with scena
 }
 
 test "a morning's report is tried again until the folder's histories are back" with scenarios {
-  drive = until_yesterday([0, 0, 1, 3, 6])
-  with_files([("rack/sda.history", drive)], () => {
+  drive = history("2027-02-28", [0, 0, 1, 3, 6])
+  with_rack([("sda.history", drive)], () => {
     watcher = start_command("watch rack --window 1 --at 09:30")
     wait(1m)
     first = watcher.stdout()
@@ -948,7 +918,7 @@ test "a morning's report is tried again until the folder's histories are back" w
 
 test "a clock that's set forward or back gives one report, for the new date" with scenarios {
   (days, last_day) = each((10, "2027-03-10"), (-10, "2027-02-18"))
-  with_files([("rack/sda.history", "")], () => {
+  with_rack([("sda.history", "")], () => {
     watcher = start_command("watch rack")
     wait(1m)
     move_clock(24h * days)
@@ -962,7 +932,7 @@ fn set_time_zone(name: Str) {
 }
 
 test "a watcher follows a change of the machine's time zone" with scenarios {
-  with_files([("rack/sda.history", "")], () => {
+  with_rack([("sda.history", "")], () => {
     watcher = start_command("watch rack")
     wait(1m)
     set_time_zone("America/Los_Angeles")
@@ -975,7 +945,7 @@ test "from any zone to any other, the next report is a fresh run's, at 07:00 the
   zones = ["Pacific/Pago_Pago", "Asia/Kathmandu", "Pacific/Kiritimati"]
   first = each(zones)
   second = each(zones)
-  with_files([("rack/sda.history", "")], () => {
+  with_rack([("sda.history", "")], () => {
     set_time_zone(first)
     watcher = start_command("watch rack")
     wait(1m)
@@ -992,7 +962,7 @@ test "from any zone to any other, the next report is a fresh run's, at 07:00 the
 }
 
 test "a time zone that can no longer be read doesn't stop the watcher" with scenarios {
-  with_files([("rack/sda.history", "")], () => {
+  with_rack([("sda.history", "")], () => {
     watcher = start_command("watch rack --at 09:30")
     wait(1m)
     write_file("/etc/localtime", "damaged")
@@ -1009,7 +979,7 @@ fn last_days(watcher: HostProcess) -> List<Text> {
 }
 
 test "a report that's due just before midnight doesn't skip a day" with scenarios {
-  with_files([("rack/sda.history", "")], () => {
+  with_rack([("sda.history", "")], () => {
     watcher = start_command("watch rack --at 23:59:59.999")
     wait(14h + 59m + 30s)
     move_clock(1s)  // The watcher is asleep until then, so it wakes after midnight.
@@ -1020,7 +990,7 @@ test "a report that's due just before midnight doesn't skip a day" with scenario
 
 test "a report isn't moved to the next day by clocks that jump from 23:00 to midnight"
     with scenarios {
-  with_files([("rack/sda.history", "")], () => {
+  with_rack([("sda.history", "")], () => {
     set_time_zone("America/Nuuk")
     move_clock(24h * 25)  // It's 07:00 on March 26 there, and the clocks jump on the 27th.
     watcher = start_command("watch rack --at 23:00")
@@ -1051,7 +1021,7 @@ test "at any time of day, reports that are up to an hour late end on one day aft
   at = TimeOfDay { hour: minutes / 60, minute: minutes % 60, second: 0, ms: 0 }
   there = tzdata.load(change.zone_name) else panic("the test's zone exists")
   first = date(change.date)
-  with_files([("rack/sda.history", "")], () => {
+  with_rack([("sda.history", "")], () => {
     set_time_zone(change.zone_name)
     move_clock(there.start_of_day(first) - 10s - Clock.now())
     watcher = start_command("watch rack --at {at}")
@@ -1070,7 +1040,7 @@ test "at any time of day, reports that are up to an hour late end on one day aft
 }
 
 test "a watcher's first report ends yesterday, even just after one was due" with scenarios {
-  with_files([("rack/sda.history", "")], () => {
+  with_rack([("sda.history", "")], () => {
     move_clock(15h + 10m)
     watcher = start_command("watch rack --at 23:30")
     wait(1m)
@@ -1081,8 +1051,8 @@ test "a watcher's first report ends yesterday, even just after one was due" with
 test "a report that's tried again after midnight keeps its day, unless it's over an hour late"
     with scenarios {
   (missing_for, last_day) = each((45m, "2027-02-28"), (65m, "2027-03-01"))
-  drive = until_yesterday([0, 0, 1, 3, 6])
-  with_files([("rack/sda.history", drive)], () => {
+  drive = history("2027-02-28", [0, 0, 1, 3, 6])
+  with_rack([("sda.history", drive)], () => {
     watcher = start_command("watch rack --window 1 --at 23:30")
     wait(1m)
     first = watcher.stdout()

@@ -167,7 +167,7 @@ test "a drive is listed exactly when its count dropped, whichever call crashes" 
 ) {
   var rows = ""
   for at, readings in drives {
-    whole = history("2027-03-02", readings.counts.map(count => count.map(sectors => u32(sectors))))
+    whole = history("2027-03-02", readings.counts.map(count => count.map(sectors => Int(sectors))))
     torn = if readings.is_torn { "2027-03-01 reallocated=0" } else { "" }
     io.save("testdata/rack/bay{at}.history", whole + torn)
     rows.add(plain_drop_row("bay{at}", readings))
