@@ -8,14 +8,12 @@ import datetime
 import os
 import pathlib
 import random
-import signal
 import subprocess
 import sys
-import threading
 
 sys.dont_write_bytecode = True
-import model
 import variant
+import watchers
 
 MORNINGS, WARM_UP, DRIVES, WINDOW = 730, 130, 20, 1
 FIRST_DAY = datetime.date(2027, 1, 1)
@@ -72,16 +70,9 @@ def change_rack(rack, morning, rng, may_tear):
         write_history(rack / f"sd{number}.history", yesterday, rng, may_tear)
 
 
-def family(pid):
-    """Returns the watcher, the process that starts its library, and the library."""
-    tasks = pathlib.Path(f"/proc/{pid}/task").iterdir()
-    children = [int(child) for task in tasks for child in (task / "children").read_text().split()]
-    return [pid] + [member for child in children for member in family(child)]
-
-
 def usage(watcher):
     """Returns the number of processes, their open files, and their private memory in KB."""
-    folders = [pathlib.Path(f"/proc/{pid}") for pid in family(watcher.pid)]
+    folders = [pathlib.Path(f"/proc/{pid}") for pid in watchers.family(watcher.pid)]
     files = sum(len(os.listdir(folder / "fd")) for folder in folders)
     memory = [(folder / "smaps_rollup").read_text().split("Anonymous:")[1] for folder in folders]
     return len(folders), files, sum(int(text.split()[0]) for text in memory)
@@ -91,12 +82,7 @@ def check_morning(watcher, rack, morning):
     # The watcher sleeps until 07:00, so it looks at this clock every few milliseconds.
     today = FIRST_DAY + datetime.timedelta(morning)
     print(f"{today}T06:59:59.998Z", file=watcher.stdin, flush=True)
-    expected, printed = model.report(rack, today - datetime.timedelta(1), WINDOW), ""
-    while not (printed.endswith("\n\n") and len(model.squeeze(printed)) >= len(expected)):
-        line = watcher.stdout.readline()
-        assert line, f"{rack}: expected {expected}, but the output ended after:\n{printed}"
-        printed += line
-    assert model.squeeze(printed) == expected, f"{rack}: expected {expected}, but got:\n{printed}"
+    watchers.check_next_report(watcher, rack, today - datetime.timedelta(1), WINDOW)
 
 
 def check_flat(name, samples):
@@ -109,26 +95,17 @@ def check_flat(name, samples):
 def watch_for_years(name):
     rack, rng, crashes = pathlib.Path(name), random.Random(name), name == "crashing"
     rack.mkdir()
-    with open(f"{name}.log", "w") as log:
-        watcher = subprocess.Popen(
-            [PROGRAM, "watch", rack, "--window", str(WINDOW)],
-            stdin=subprocess.PIPE, stdout=subprocess.PIPE, stderr=log, text=True, env={"TZ": "UTC0"},
-        )
-    deadline = threading.Timer(240, watcher.kill)
-    deadline.start()
-    try:
+    with open(f"{name}.log", "w") as log, watchers.running(
+        PROGRAM, rack, "--window", str(WINDOW), seconds=240, stdin=subprocess.PIPE, stderr=log, env={"TZ": "UTC0"}
+    ) as watcher:
         samples = []
         for morning in range(MORNINGS):
             change_rack(rack, morning, rng, may_tear=crashes)
             check_morning(watcher, rack, morning)
             samples.append(usage(watcher))
             if crashes and morning % 10 == 0:
-                os.kill(family(watcher.pid)[2], signal.SIGKILL)
+                watchers.kill_library(watcher)
         check_flat(name, samples[WARM_UP:])
-    finally:
-        deadline.cancel()
-        watcher.terminate()
-        watcher.wait()
 
     logged = pathlib.Path(f"{name}.log").read_text()
     assert logged.count("killed by signal 6") > MORNINGS / 2 if crashes else logged == "", logged[-2000:]

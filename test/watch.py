@@ -9,14 +9,12 @@ import os
 import pathlib
 import random
 import shutil
-import signal
 import subprocess
 import sys
-import threading
 import time
 
 sys.dont_write_bytecode = True
-import model
+import watchers
 
 PROGRAM = os.environ["PROGRAM"]
 WINDOW = 2
@@ -68,24 +66,8 @@ def change(rests, rng, may_tear):
             path.write_text(text + rest + ("20" if may_tear and number % 6 == 3 else ""))
 
 
-def children(pid):
-    tasks = pathlib.Path(f"/proc/{pid}/task").iterdir()
-    return [int(child) for task in tasks for child in (task / "children").read_text().split()]
-
-
-def kill_library(watcher):
-    [starter] = children(watcher.pid)
-    [library] = children(starter)
-    os.kill(library, signal.SIGKILL)
-
-
-def check_next_report(watcher, rack):
-    expected, printed = model.report(rack, YESTERDAY, WINDOW), ""
-    while not (printed.endswith("\n\n") and len(model.squeeze(printed)) >= len(expected)):
-        line = watcher.stdout.readline()
-        assert line, f"{rack}: expected {expected}, but the output ended after:\n{printed}"
-        printed += line
-    assert model.squeeze(printed) == expected, f"{rack}: expected {expected}, but got:\n{printed}"
+def check_report_is_fresh(watcher, rack):
+    printed = watchers.check_next_report(watcher, rack, YESTERDAY, WINDOW)
     parts = ["Growth in", "Growing but not flagged", " ? ", "  new\n", "Count dropped:", "Not judged:"]
     assert all(part in printed for part in parts), "the rack has too little variety"
 
@@ -98,26 +80,18 @@ def watch_one_night(name):
     rack, rng, may_tear = pathlib.Path(name), random.Random(name), "torn" in name
     rests = fill(rack, rng, may_tear)
     morning = datetime.datetime.now(ZONE) + datetime.timedelta(seconds=SECONDS_TO_MORNING)
-    arguments = [PROGRAM, "watch", rack, "--window", str(WINDOW), "--at", f"{morning:%H:%M:%S}"]
-    with open(f"{name}.log", "w") as log:
-        watcher = subprocess.Popen(arguments, stdout=subprocess.PIPE, stderr=log, text=True)
-    deadline = threading.Timer(SECONDS_TO_MORNING + 30, watcher.kill)
-    deadline.start()
-    try:
-        check_next_report(watcher, rack)
+    options, seconds = [rack, "--window", str(WINDOW), "--at", f"{morning:%H:%M:%S}"], SECONDS_TO_MORNING + 30
+    with open(f"{name}.log", "w") as log, watchers.running(PROGRAM, *options, seconds=seconds, stderr=log) as watcher:
+        check_report_is_fresh(watcher, rack)
         if "restored" in name:
             rack.rename(f"{name}.old")
             shutil.copytree(f"{name}.old", rack)
             shutil.rmtree(f"{name}.old")
         if "killed" in name:
-            kill_library(watcher)
+            watchers.kill_library(watcher)
         change(rests, rng, may_tear)
         assert time.time() < morning.timestamp() - 1, "the morning came before the changes ended"
-        check_next_report(watcher, rack)
-    finally:
-        deadline.cancel()
-        watcher.terminate()
-        watcher.wait()
+        check_report_is_fresh(watcher, rack)
 
     logged = pathlib.Path(f"{name}.log").read_text()
     assert ("killed by signal 6" in logged) == may_tear, logged
