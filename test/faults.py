@@ -21,9 +21,19 @@ GROWTH_OFF_BY_ONE, READINGS_OFF_BY_ONE, WRONG_LATEST = "+-", "><", "l"
 WRONG_EARLIEST, GAP_OUTSIDE_SPAN = "eo"
 HIDDEN_DROP, MADE_UP_DROP = "hm"
 
-# The first drive is opened and updated. Then come the counts for four windows and for the whole,
-# the same for one day earlier, the last gap and the last drop.
-FIRST_WINDOWS, LAST_GAP, LAST_DROP = [2, 7], 12, 13
+# These are the calls that survey one drive, in order, if nothing crashes. A run begins with them.
+PERIODS = ["this report", "one day earlier"]
+SPANS = ["first window", "second window", "third window", "last window", "whole"]
+COUNT_CALLS = [(period, span) for period in PERIODS for span in SPANS]
+SURVEY_CALLS = ["open", "update", *COUNT_CALLS, "last gap", "last drop", "last damaged line"]
+
+DRIVES = {
+    "a": [10, 12, 15, 19, 24],
+    "b": [0, 0, 1, 3, 9],
+    "c": [1, 2, 3, 4],
+    "d": [0, 20, 40, 60],
+    "e": [5, 5, 0, 5, 5],
+}
 
 
 def build_faulty_program():
@@ -37,9 +47,7 @@ def build_faulty_program():
 
 def fill_rack():
     os.mkdir("rack")
-    drives = {"a": [10, 12, 15, 19, 24], "b": [0, 0, 1, 3, 9], "c": [1, 2, 3, 4], "d": [0, 20, 40, 60]}
-    drives["e"] = [5, 5, 0, 5, 5]
-    for name, counts in drives.items():
+    for name, counts in DRIVES.items():
         lines = [f"2027-01-0{day} reallocated={count}\n" for day, count in enumerate(counts, 1)]
         torn = "2027-01-05 reallocated=7" if name in "bd" else ""
         pathlib.Path(f"rack/{name}.history").write_text("".join(lines) + torn)
@@ -71,7 +79,7 @@ def calls_in_a_report():
 def check_kill_in_each_call():
     """That includes the calls that open and close an index, and those of a rebuild."""
     calls = calls_in_a_report()
-    assert calls >= 5 * 15, calls
+    assert calls >= len(DRIVES) * len(SURVEY_CALLS), f"only {calls} calls can be given a fault"
     for call in range(calls):
         check_same_report(WORKS * call + KILLED, "killed by signal 9")
 
@@ -123,17 +131,21 @@ def check_watcher_outlasts_kills_and_empty_folder():
     assert "the folder has no history files; trying again" in logged, logged
 
 
+def check_lie_is_caught(call, lie, logged=GUARD_FIRED):
+    """The library works until the first drive's survey gets to this call."""
+    check_same_report(WORKS * SURVEY_CALLS.index(call) + lie, logged)
+
+
 def check_wrong_counts():
-    for first_window in FIRST_WINDOWS:
-        whole = first_window + 4
+    for period in PERIODS:
         for lie in NO_GROWTH + ONE_READING + WRONG_EARLIEST + WRONG_LATEST:
-            check_same_report(WORKS * whole + lie, GUARD_FIRED)
-        for call in range(first_window, whole + 1):
-            for lie in GROWTH_OFF_BY_ONE + READINGS_OFF_BY_ONE:
-                check_same_report(WORKS * call + lie, GUARD_FIRED)
-        check_same_report(WORKS * first_window + NEGATIVE_GROWTH, "crashed on a")
-    check_same_report(WORKS * LAST_GAP + GAP_OUTSIDE_SPAN, GUARD_FIRED)
-    check_same_report(WORKS * LAST_DROP + MADE_UP_DROP, GUARD_FIRED)
+            check_lie_is_caught((period, "whole"), lie)
+        check_lie_is_caught((period, "first window"), NEGATIVE_GROWTH, logged="crashed on a")
+    for call in COUNT_CALLS:
+        for lie in GROWTH_OFF_BY_ONE + READINGS_OFF_BY_ONE:
+            check_lie_is_caught(call, lie)
+    check_lie_is_caught("last gap", GAP_OUTSIDE_SPAN)
+    check_lie_is_caught("last drop", MADE_UP_DROP)
 
     # Only the last drive has a drop to hide, and these run out before its second try asks for it.
     check_same_report(HIDDEN_DROP * calls_in_a_report(), GUARD_FIRED)
