@@ -10,6 +10,8 @@ sys.dont_write_bytecode = True
 import model
 
 LAST_DAY = datetime.date(2027, 1, 6)
+TEN_YEARS = [LAST_DAY - datetime.timedelta(ago) for ago in range(3652, -1, -1)]
+NAMES = [f"sd{number:03}" for number in range(1000)]
 MAX_BYTES = 256 << 20
 
 
@@ -20,57 +22,58 @@ def report(*arguments, exit_code=0):
     return model.squeeze(ended.stdout), ended.stderr.count("the index library crashed")
 
 
+def history(count_on, days=range(len(TEN_YEARS))):
+    """Returns the lines for these of the ten years' days, which are numbered from 0."""
+    return "".join(f"{TEN_YEARS[day]} reallocated={count_on(day)} temperature=34\n" for day in days)
+
+
+def fill_rack(folder, history_of):
+    """Writes 1,000 drives' histories, given each drive's number."""
+    os.mkdir(folder)
+    for number, name in enumerate(NAMES):
+        pathlib.Path(f"{folder}/{name}.history").write_text(history_of(number))
+
+
 def check_large_rack():
     """1,000 drives have ten years of readings. One in ten is torn, and one in seven is flagged."""
-    days = [LAST_DAY - datetime.timedelta(ago) for ago in range(3652, -1, -1)]
-    steady = "".join(f"{day} reallocated={n} temperature=34\n" for n, day in enumerate(days))
-    rising = "".join(f"{day} reallocated={n * n} temperature=34\n" for n, day in enumerate(days))
-    os.mkdir("rack")
-    for number in range(1000):
-        text = (steady if number % 7 else rising) + ("" if number % 10 else "2027-01-07 real")
-        pathlib.Path(f"rack/sd{number:03}.history").write_text(text)
+    steady, rising = history(lambda day: day), history(lambda day: day * day)
+    fill_rack("rack", lambda number: (steady if number % 7 else rising) + ("" if number % 10 else "2027-01-07 real"))
 
     lines, crashes = report("rack", "--through", str(LAST_DAY))
     assert lines[0].endswith(": 143 of 1,000 drives flagged, 857 growing"), lines[0]
     flagged, growing = lines[3 : 3 + 143], lines[3 + 143 + 2 :]
-    assert [line.split()[1] for line in flagged] == [f"sd{n:03}" for n in range(0, 1000, 7)]
-    assert [line.split()[1] for line in growing] == [f"sd{n:03}" for n in range(1000) if n % 7]
+    assert [line.split()[1] for line in flagged] == NAMES[::7]
+    assert [line.split()[1] for line in growing] == [name for n, name in enumerate(NAMES) if n % 7]
     assert crashes == 100, crashes
     assert not any(line.endswith("new") for line in lines)
 
     # On the first day that they can be judged, the flagged ones are new. The rest were growing.
-    lines, _ = report("rack", "--through", str(days[28]))
+    lines, _ = report("rack", "--through", str(TEN_YEARS[28]))
     assert lines[0].endswith(": 143 of 1,000 drives flagged, 857 growing"), lines[0]
     assert [line for line in lines if line.endswith(" new")] == lines[3 : 3 + 143]
 
 
 def check_large_rack_with_gaps():
     """All 1,000 drives lack a reading in the first window, and one in every 100 days before it."""
-    days = [(3652 - ago, LAST_DAY - datetime.timedelta(ago)) for ago in range(3652, -1, -1) if ago % 100 != 25]
-    text = "".join(f"{day} reallocated={n} temperature=34\n" for n, day in days)
-    os.mkdir("gaps")
-    names = [f"sd{number:03}" for number in range(1000)]
-    for name in names:
-        pathlib.Path(f"gaps/{name}.history").write_text(text)
+    text = history(lambda day: day, [day for day, date in enumerate(TEN_YEARS) if (LAST_DAY - date).days % 100 != 25])
+    fill_rack("gaps", lambda _: text)
 
     lines, crashes = report("gaps", "--through", str(LAST_DAY))
     assert lines[0].endswith(": 0 of 1,000 drives flagged, 1,000 growing") and crashes == 0, lines[0]
-    growing = [f"{rank} {name} ? +7 +7 +7 +21 3652" for rank, name in enumerate(names, 1)]
+    growing = [f"{rank} {name} ? +7 +7 +7 +21 3652" for rank, name in enumerate(NAMES, 1)]
     reasons = "28 of 29 readings; last gap 2026-12-12; count went from 3624 to 3652"
-    assert lines[3:] == growing + ["Not judged:"] + [f"{name} {reasons}" for name in names]
+    assert lines[3:] == growing + ["Not judged:"] + [f"{name} {reasons}" for name in NAMES]
 
 
 def check_large_rack_with_drops():
     """All 1,000 drives were reset on the second of ten years' days, as far back as a drop can be."""
-    days = [LAST_DAY - datetime.timedelta(ago) for ago in range(3652, -1, -1)]
-    rest = "".join(f"{day} reallocated=0 temperature=34\n" for day in days[1:])
-    os.mkdir("drops")
-    for number in range(1000):
-        pathlib.Path(f"drops/sd{number:03}.history").write_text(f"{days[0]} reallocated={number + 1}\n{rest}")
+    rest = history(lambda _: 0, range(1, len(TEN_YEARS)))
+    fill_rack("drops", lambda number: history(lambda _: number + 1, [0]) + rest)
 
     lines, crashes = report("drops", "--through", str(LAST_DAY), "--window", "913")
     assert lines[0].endswith(": 0 of 1,000 drives flagged") and crashes == 0, lines[0]
-    assert lines[1:] == ["Count dropped:"] + [f"sd{n:03} from {n + 1} to 0 on {days[1]}" for n in range(1000)]
+    dropped = [f"{name} from {number + 1} to 0 on {TEN_YEARS[1]}" for number, name in enumerate(NAMES)]
+    assert lines[1:] == ["Count dropped:", *dropped]
 
 
 def check_longest_history():
