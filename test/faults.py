@@ -1,15 +1,16 @@
 #!/usr/bin/env python3
 """Builds the program with a library that's killed or lies on demand, and checks its reports."""
+import contextlib
 import datetime
 import os
 import pathlib
 import re
 import subprocess
 import sys
-import threading
 
 sys.dont_write_bytecode = True
 import variant
+import watchers
 
 FAULTS = pathlib.Path("rack/faults").resolve()
 OPTIONS = ["report", "rack", "--window", "1", "--through", "2027-01-05"]
@@ -91,41 +92,34 @@ def check_kills_in_a_row():
     assert "keeps crashing on a, so there's no report" in ended.stderr, ended
 
 
-def check_watcher_outlasts_kills():
-    """Its first report is held back, so it prints nothing until it tries again in the morning."""
+@contextlib.contextmanager
+def held_back_watcher(stderr):
+    """Gives a watcher whose first report is held back by kills, and whose morning is 5 seconds away."""
     morning = datetime.datetime.now(datetime.timezone.utc) + datetime.timedelta(seconds=5)
-    command = [FAULTY_PROGRAM, "watch", "rack", "--at", f"{morning:%H:%M:%S}"]
-    with open(FAULTS, "r+b", buffering=0) as pipe, open("watch.log", "w") as log:
+    options = ["rack", "--at", f"{morning:%H:%M:%S}"]
+    with open(FAULTS, "r+b", buffering=0) as pipe:
         pipe.write(KILLED.encode() * 4)
-        watcher = subprocess.Popen(command, stdout=subprocess.PIPE, stderr=log, env={"TZ": "UTC0"})
-        deadline = threading.Timer(90, watcher.kill)
-        deadline.start()
+        with watchers.running(FAULTY_PROGRAM, *options, seconds=90, stderr=stderr, env={"TZ": "UTC0"}) as watcher:
+            yield watcher
+
+
+def check_watcher_outlasts_kills():
+    """It prints nothing until it tries again in the morning."""
+    with open("watch.log", "w") as log, held_back_watcher(stderr=log) as watcher:
         heading = watcher.stdout.readline()
-        deadline.cancel()
-        watcher.terminate()
-        watcher.wait()
     logged = pathlib.Path("watch.log").read_text()
-    assert heading.endswith(b" of 5 drives flagged\n"), (heading, logged)
+    assert heading.endswith(" of 5 drives flagged\n"), (heading, logged)
     assert "keeps crashing on a, so there's no report; trying again" in logged, logged
 
 
 def check_watcher_outlasts_kills_and_empty_folder():
     """It has made no report when the morning finds the folder empty, but it's past its start."""
-    morning = datetime.datetime.now(datetime.timezone.utc) + datetime.timedelta(seconds=5)
-    command = [FAULTY_PROGRAM, "watch", "rack", "--at", f"{morning:%H:%M:%S}"]
     histories = list(pathlib.Path("rack").glob("*.history"))
-    with open(FAULTS, "r+b", buffering=0) as pipe:
-        pipe.write(KILLED.encode() * 4)
-        watcher = subprocess.Popen(command, stderr=subprocess.PIPE, text=True, env={"TZ": "UTC0"})
-        deadline = threading.Timer(90, watcher.kill)
-        deadline.start()
+    with held_back_watcher(stderr=subprocess.PIPE) as watcher:
         next(line for line in watcher.stderr if "keeps crashing on a" in line)
         for path in histories:
             path.rename(path.with_suffix(".away"))
         logged = watcher.stderr.readline()
-        deadline.cancel()
-        watcher.terminate()
-        watcher.wait()
     for path in histories:
         path.with_suffix(".away").rename(path)
     assert "the folder has no history files; trying again" in logged, logged
