@@ -168,6 +168,7 @@ fn ranked_rows(
   threshold: Threshold,
 ) -> List<List<Text>> {
   claim result.size == drives.size + 1
+  claim result[0] == columns(period, standing).map(column => column.heading)
   claim result[0].size == if standing == :flagged { 7 } else { 8 }
   claim every w in 0..window_count {
     result[0][w + 2] == "{Date.from_day_number(period.windows()[w].last)}"
