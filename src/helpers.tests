@@ -1,4 +1,3 @@
-import arrays
 import time { Date }
 import ./index { Counts }
 import ./trend { Period }
@@ -27,5 +26,7 @@ pub fn weeks() -> Period { Period.ending(date("2027-01-29"), 7) }
 
 // Returns the counts for the windows of `weeks()`, with no reading missing.
 pub fn complete_weeks(growth: [Size; 4]) -> [Counts; 4] {
-  arrays.map(growth, grown => Counts { readings: 8, growth: grown, earliest: 0, latest: 0 })
+  var windows = [Counts { readings: 8, growth: 0, earliest: 0, latest: 0 }; 4]
+  for i, grown in growth { windows[i].growth = grown }
+  windows
 }
